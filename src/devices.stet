@@ -10,6 +10,9 @@ pub data Device {
   ack_micros: Micros,  // The radio's cost for each attempt, whatever the chunk's length.
 } where page_bytes <= buffer_bytes
 
+// Flash is erased in whole pages, so part of a page counts as one.
+pub fn Device.pages_for(self, bytes: Positive) -> Positive { bytes.ceil_div(@page_bytes) }
+
 pub table Problem | message: LogLine {
   malformed       | "expected NAME PAGE_BYTES BUFFER_BYTES BITS_PER_SECOND ACK_MICROSECONDS"
   not_positive    | "the page size, the buffer size and the bit rate must be at least 1"

@@ -1,0 +1,66 @@
+fn logs_of(lines: [Str]) -> Logs {
+  var logs = Logs(devices.parse("soil 256 4096 50000 30000\nair 1024 4096 50000 30000"))
+  for line in lines { _ = logs.add_line(line) }
+  logs
+}
+
+test "lines are added up by device, kind and length" {
+  logs = logs_of([
+    "# from the north field",
+    "soil erase 257 900",
+    "soil erase 512 1100",
+    "",
+    "air erase 512 0",
+    "soil\twrite  300 70 ",
+    "soil link 300 ok",
+    "soil link 300 lost",
+    "soil link 300 ok",
+  ])
+
+  expect logs.used == 7
+  expect Rejection.all.all(reason => logs.rejected(reason) == 0)
+  expect logs.samples.get("soil") == Samples {
+    erases: Map.of_pairs([(2, Tally { count: 2, total: 2000 })]),
+    writes: Map.of_pairs([(300, Tally { count: 1, total: 70 })]),
+    transfers: Map.of_pairs([(300, Tally { count: 3, total: 1 })]),
+  }
+
+  expect logs.samples.get("air") == Samples { erases: Map.of_pairs([(1, Tally { count: 1 })]) }
+}
+
+table BadLine     | line: Str                             | reason: Rejection {
+  negative_erase  | "soil erase 256 -1"                   | :negative_duration
+  negative_write  | "soil write 256 -900"                 | :negative_duration
+  stranger        | "Soil link 256 ok"                    | :unknown_device
+  both            | "sea write 256 -1"                    | :unknown_device
+  short           | "soil write 256"                      | :malformed
+  long            | "soil write 256 1 1"                  | :malformed
+  other_kind      | "soil read 256 1"                     | :malformed
+  no_length       | "soil write 0 1"                      | :malformed
+  negative_length | "soil link -256 ok"                   | :malformed
+  fraction        | "soil write 256 1.5"                  | :malformed
+  too_large       | "soil write 256 99999999999999999999" | :malformed
+  other_outcome   | "soil link 256 maybe"                 | :malformed
+}
+
+test "a bad line is counted once, under its reason, and changes nothing else" {
+  bad = each(BadLine.all)
+  logs = logs_of(["soil write 256 5", bad.line])
+  expect logs.used == 1
+  expect logs.samples == logs_of(["soil write 256 5"]).samples
+  for reason in Rejection.all {
+    expect logs.rejected(reason) == if reason == bad.reason { 1 } else { 0 }
+  }
+}
+
+test "a line that isn't UTF-8 is malformed" {
+  var logs = logs_of([])
+  expect logs.add_line([0xff]) == :malformed
+  expect logs.rejected(:malformed) == 1
+}
+
+test "the longest durations add up exactly" {
+  line = "soil write 1 {Int.max_value()}"
+  tally = logs_of([line, line]).samples.get("soil")?.writes.get(1)
+  expect tally == Tally { count: 2, total: i128(Int.max_value()) * 2 }
+}
