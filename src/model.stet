@@ -1,0 +1,55 @@
+// The erase, write and link models, and the update time that they predict.
+
+import ./devices { Device, Positive }
+
+pub type Probability = F64 where 0.0 < it < 1.0
+
+// A time in microseconds. It's infinite if it's too long for a float, and is never NaN.
+pub type ExpectedMicros = F64 where it >= 0.0
+
+// A fixed amount for each chunk, and an amount for each page or byte in it.
+pub data Line { fixed: F64, per_unit: F64 }
+
+pub fn Line.at(self, length: Positive) -> F64 { @fixed + @per_unit * F64(length) }
+
+pub data Model {
+  erase: Line,   // Microseconds, by pages.
+  write: Line,   // Microseconds, by bytes.
+  hazard: Line,  // By bytes. A chunk arrives with the probability exp(-hazard).
+}
+
+// The true value is strictly between 0 and 1, but the nearest float may be either of them. In that
+// case, this returns the nearest normal float that's between them.
+fn probability_of(hazard: F64) -> Probability {
+  nearest = -(-hazard).expm1()
+  nearest.clamp(F64.smallest_normal(), 1.0 - F64.epsilon() / 2.0)
+}
+
+// The chance that one attempt to send a chunk is lost.
+pub fn Model.failure_probability(self, bytes: Positive) -> Probability {
+  probability_of(@hazard.at(bytes))
+}
+
+// A chunk is sent until it arrives, and is then erased and written once.
+fn Model.chunk_micros(self, device: Device, bytes: Positive) -> F64 {
+  air_micros = F64(bytes) * 8e6 / F64(device.bits_per_second)
+
+  // This equals 1 / (1 - failure_probability), and stays accurate when that is close to 1.
+  attempts = @hazard.at(bytes).exp()
+  flash_micros = @erase.at(device.pages_for(bytes)) + @write.at(bytes)
+  attempts * (air_micros + F64(device.ack_micros)) + flash_micros
+}
+
+// The expected time to send a whole patch. Its last chunk holds only what's left.
+pub fn Model.update_micros(
+  self,
+  device: Device,
+  patch_bytes: Positive,
+  chunk_bytes: Positive,
+) -> ExpectedMicros {
+  if patch_bytes <= chunk_bytes { return @chunk_micros(device, patch_bytes) }
+
+  full_chunks = F64(patch_bytes / chunk_bytes) * @chunk_micros(device, chunk_bytes)
+  rest = patch_bytes % chunk_bytes
+  if rest == 0 { full_chunks } else { full_chunks + @chunk_micros(device, rest) }
+}

@@ -1,0 +1,54 @@
+import random
+
+// A byte takes 1 microsecond on the air.
+const device = Device {
+  page_bytes: 100,
+  buffer_bytes: 1000,
+  bits_per_second: 8_000_000,
+  ack_micros: 50,
+}
+
+fn model_with(hazard: Line) -> Model {
+  Model {
+    erase: Line { fixed: 7.0, per_unit: 1000.0 },
+    write: Line { fixed: 3.0, per_unit: 2.0 },
+    hazard,
+  }
+}
+
+test "times that were worked out by hand, for a link that loses every other attempt" {
+  model = model_with(Line { fixed: (2.0).ln(), per_unit: 0.0 })
+  expect model.failure_probability(200).is_near(0.5, 1e-12)
+
+  // 200 bytes take 2 * 250 + 2007 + 403, and 30 bytes take 2 * 80 + 1007 + 63.
+  expect model.update_micros(device, 600, 200).is_near(3.0 * 2910.0, 1e-9)
+  expect model.update_micros(device, 630, 200).is_near(3.0 * 2910.0 + 1230.0, 1e-9)
+  expect model.update_micros(device, 30, 200).is_near(1230.0, 1e-9)
+}
+
+test "the expected time is the average of simulated updates" {
+  var rng = random.new(1), total = 0
+  for _ in 0..4000 {
+    for (bytes, pages) in [(300, 3), (300, 3), (150, 2)] {
+      loop {
+        total += bytes + 50
+        if rng.chance(0.9 * (0.996).powi(bytes)) { break }
+      }
+
+      total += 7 + 1000 * pages + 3 + 2 * bytes
+    }
+  }
+
+  model = model_with(Line { fixed: (1.0 / 0.9).ln(), per_unit: (1.0 / 0.996).ln() })
+  expect (model.update_micros(device, 750, 300) - F64(total) / 4000.0).abs() < 75.0
+}
+
+test "a probability is neither 0 nor 1, however good or bad the link is" {
+  hazard = each(0.0, 1e-320, 1e-20, 40.0, 1e300, F64.infinity())
+  expect 0.0 < probability_of(hazard) < 1.0
+}
+
+test "a time that's too long for a float is infinite" {
+  model = model_with(Line { fixed: 0.0, per_unit: 10.0 })
+  expect model.update_micros(device, each(100, 200, 400, 450), 200) == F64.infinity()
+}
