@@ -1,0 +1,42 @@
+// Finds the chunk size with the least expected update time.
+
+import ./devices { Device, Positive }
+import ./model { Model }
+
+// The candidates are the chunks of 1 to this many pages. They end at the receive buffer, or at the
+// first size that holds the whole patch, since any larger size would send the same single chunk.
+pub fn max_pages(device: Device, patch_bytes: Positive) -> Positive {
+  min(device.buffer_bytes / device.page_bytes, device.pages_for(patch_bytes))
+}
+
+// Returns the size in bytes. If several are equally fast, it's the smallest of them.
+pub fn fastest_chunk(fitted: Model, device: Device, patch_bytes: Positive) -> Positive {
+  // The chunk is a whole number of pages, at least one, and fits the receive buffer.
+  claim result % device.page_bytes == 0
+  claim device.page_bytes <= result <= device.buffer_bytes
+
+  // No size that fits the buffer is faster, including those that aren't tried.
+  claim every pages in 1..=device.buffer_bytes / device.page_bytes {
+    fitted.update_micros(device, patch_bytes, result)
+      <= fitted.update_micros(device, patch_bytes, pages * device.page_bytes)
+  }
+
+  var best = device.page_bytes
+  var best_micros = fitted.update_micros(device, patch_bytes, best)
+  for done in 1..max_pages(device, patch_bytes) {
+    invariant best % device.page_bytes == 0 and device.page_bytes <= best <= device.buffer_bytes
+    invariant identical(best_micros, fitted.update_micros(device, patch_bytes, best))
+    invariant every pages in 1..=done {
+      best_micros <= fitted.update_micros(device, patch_bytes, pages * device.page_bytes)
+    }
+
+    bytes = (done + 1) * device.page_bytes
+    micros = fitted.update_micros(device, patch_bytes, bytes)
+    if micros < best_micros {
+      best = bytes
+      best_micros = micros
+    }
+  }
+
+  best
+}
