@@ -90,6 +90,13 @@ fn is_best_fit(times: [Row], transfers: [Row]) -> Bool {
     and link_error(transfers, fitted.hazard) <= link_limit
 }
 
+test "logs that make the loss a narrow valley, where descent once stalled" {
+  times = [(1, 1, 1)]
+  expect is_best_fit(times, [(1, 25217, 0), (170418, 509, 509)])
+  expect is_best_fit(times, [(59, 644290, 284352), (4464, 492, 492), (4570, 1, 1)])
+  expect is_best_fit(times, [(5, 2173556, 70363), (33, 3, 3), (104749, 9, 9), (108561, 12, 12)])
+}
+
 // Each power of two below 2^bits is about as likely as any other.
 fn any_magnitude(edit rng: random.Rng, bits: Int) -> Int { 1 + rng.below(1 << rng.below(bits + 1)) }
 

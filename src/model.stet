@@ -18,6 +18,9 @@ pub data Model {
   hazard: Line,  // By bytes. A chunk arrives with the probability exp(-hazard).
 }
 
+pub Line is vector
+pub Model is vector
+
 // The true value is strictly between 0 and 1, but the nearest float may be either of them. In that
 // case, this returns the nearest normal float that's between them.
 fn probability_of(hazard: F64) -> Probability {

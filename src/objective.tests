@@ -10,33 +10,46 @@ fn samples() -> Samples {
 
 test "the gradient matches the loss's change in each parameter" {
   objective = Objective(samples())
-  params = Params.from_array([0.7, 0.1, 1.3, 0.2, 1.6, 0.3])
-  var nudge = [0.0; 6]
+  values = [30.0, 70.0, 200.0, 2.0, 0.05, 0.0003]
   at = each(0..6)
-  nudge[at] = 1e-5
-  step = Params.from_array(nudge)
-  change = objective.loss(params + step) - objective.loss(params - step)
-  expect is_close(objective.gradient(params).array()[at], change / 2e-5)
+  var nudge = [0.0; 6]
+  nudge[at] = values[at] * 1e-4
+  fitted = from_array(values)
+  change = objective.loss(fitted + from_array(nudge)) - objective.loss(fitted - from_array(nudge))
+  expect is_close(to_array(objective.gradient(fitted))[at], change / (2.0 * nudge[at]))
+}
+
+test "the link's curvature matches its gradient's change" {
+  objective = Objective(samples())
+  link = objective.transfers
+  fitted = from_array([0.0, 0.0, 0.0, 0.0, 0.05, 0.0003])
+  nudge = from_array([0.0, 0.0, 0.0, 0.0, 1e-6, 0.0])
+  change = (objective.gradient(fitted + nudge) - objective.gradient(fitted - nudge)).hazard / 2e-6
+  curvature = link.curvature(point => link.link_curvature(point, fitted.hazard))
+  expect is_close(curvature.weight, change.fixed)
+  expect is_close(curvature.weight * curvature.center, change.per_unit)
 }
 
 test "descent starts from the logs' averages" {
-  fitted = Objective(samples()).model(start)
+  fitted = Objective(samples()).start()
   expect is_close(fitted.erase.at(9), 200.0)
   expect is_close(fitted.write.at(9), 725.0)
   expect is_close(fitted.failure_probability(9), 16.5 / 101.0)
 }
 
-test "a line is moved to the nearest one that has no negative part" {
-  // The lengths have a mean of 2 and a deviation of 1, so the slope can be half of the level.
-  series = Series(samples().erases)
-  nearest = series.nearest_allowed(Scaled { level: 1.0, slope: 3.0 })
-  expect nearest == Scaled { level: 2.0, slope: 1.0 }
-  expect series.unscaled(nearest) == Line { fixed: 0.0, per_unit: 1.0 }
-  expect series.nearest_allowed(Scaled { level: 1.0, slope: -1.0 }) == flat
-  expect series.nearest_allowed(Scaled { level: -1.0, slope: each(-1.0, 1.0) }) == flat * 0.0
+// The target for erases of 1 page and 3 pages that took these times.
+fn is_erase_target(one: Int, three: Int, expected: Line) -> Bool {
+  erases = tallies([(1, 1, one), (3, 1, three)])
+  objective = Objective(Samples { ..samples(), erases }) catch _ { return false }
+  error = objective.target(objective.start()).erase - expected
+  error.fixed.abs() < 1e-9 and error.per_unit.abs() < 1e-9
+}
 
-  allowed = Scaled { level: 1.0, slope: 0.25 }
-  expect series.nearest_allowed(allowed) == allowed
+test "a step leads to the best line that has no negative part" {
+  expect is_erase_target(15, 25, Line { fixed: 10.0, per_unit: 5.0 })
+  expect is_erase_target(25, 15, Line { fixed: 20.0, per_unit: 0.0 })
+  expect is_erase_target(0, 30, Line { fixed: 0.0, per_unit: 9.0 })
+  expect is_erase_target(0, 0, Line { fixed: 0.0, per_unit: 0.0 })
 }
 
 test "every kind of line is needed" {
