@@ -1,0 +1,58 @@
+import ./helpers { tallies }
+
+const fit = Fit {
+  model: Model {
+    erase: Line { fixed: 500.0, per_unit: 2000.0 },
+    write: Line { fixed: 100.0, per_unit: 4.0 },
+    hazard: Line { fixed: 0.0, per_unit: 0.005 },
+  },
+  steps: 4,
+  first_loss: 2.5,
+  last_loss: 2.25,
+  is_settled: true,
+}
+
+fn samples_with(transfers: [(Int, Int, Int)]) -> Samples {
+  times = tallies([(1, 1, 1), (2, 1, 2)])
+  Samples { erases: times, writes: times, transfers: tallies(transfers) }
+}
+
+test "the parameters, each candidate and the winner" {
+  device = Device { page_bytes: 100, buffer_bytes: 350, bits_per_second: 8000, ack_micros: 400_000 }
+  expect tuning(samples_with([(100, 9, 1), (300, 9, 5)]), fit, device, 600) == """
+    fit:   4 steps, loss 2.5 -> 2.25
+    erase: 500 us + 2000 us per page
+    write: 100 us + 4 us per byte
+    link:  P(lost) = 1 - exp(-(0 + 0.005 per byte))
+
+    pages  bytes  P(lost)  expected time
+        1    100   39.35%        4.964 s
+        2    200   63.21%        4.909 s  *
+        3    300   77.69%        6.290 s
+
+    winner: 200 bytes (2 pages), expected time 4.909 s
+
+    """
+}
+
+test "a probability is never printed as 0 or 1" (probability: Probability) {
+  expect percent(probability) is not "0.00%" | "100.00%"
+}
+
+test "extreme values" {
+  expect percent(0.00004) == "<0.01%" and percent(0.99996) == ">99.99%"
+  expect seconds(1.5e40) == "1.5e+34 s" and seconds(F64.infinity()) == "over 1e+302 s"
+}
+
+test "each reason to doubt a winner" {
+  varied = samples_with([(100, 9, 1), (300, 9, 5)])
+  expect warnings(varied, fit, each(100, 300)).is_empty()
+  expect warnings(varied, fit, 301) == ["the winner is longer than any chunk in the link lines"]
+  expect warnings(varied, fit, 99) == ["the winner is shorter than any chunk in the link lines"]
+  expect warnings(varied, Fit { ..fit, is_settled: false }, 100)
+    == ["the fit was still improving when its steps ran out"]
+  expect warnings(samples_with([(100, 9, 1)]), fit, 100)
+    == ["the link lines have one length, so no fixed part was fitted"]
+  expect warnings(samples_with([(1, 9, 0), (3, 9, 0)]), fit, 2) == ["no logged chunk was lost"]
+  expect warnings(samples_with([(1, 9, 9), (3, 9, 9)]), fit, 2) == ["every logged chunk was lost"]
+}
