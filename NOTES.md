@@ -12,3 +12,17 @@
 4. No fitting step is kept if it raises the loss on my logs.
 5. A log line with a negative duration or an unknown device is rejected and counted, and never used.
 6. The fitted models are the ones that match my logs best, or I'm told that the fit didn't settle.
+
+## Other rules
+- Of equally fast sizes, the smallest wins.
+- The candidates stop at the first size that holds the whole patch, since larger ones take the same time. That row's P(lost) is for the patch's own length.
+- An erase of part of a page counts as a whole page, in the logs and in a patch's last chunk.
+- Lines for chunks that are longer than the receive buffer are still used.
+- A rejected line is counted under one reason. An unknown device comes before a negative duration, and a line that hasn't four fields, or whose duration isn't a 64-bit whole number, is malformed.
+- Rejected lines don't change the exit code. The first for each reason is named on standard error.
+- The order of the log lines doesn't change the report.
+- The link is fitted as if the logs also held half a lost chunk and half a delivered one, so a link that never failed, or never worked, still gets a probability between zero and one.
+- A probability below 0.01% or above 99.99% is printed as `<0.01%` or `>99.99%`.
+- If a model's lines all have one length, its fixed part is 0, and it grows in proportion to the length.
+- A warning follows the winner if a model's lines have one length, if no chunk or every chunk was lost, if the winner is outside the lengths in the link lines, or if descent hadn't settled after 1,000 steps.
+- A device that can't be tuned doesn't stop the others. A mistake in the device list, or a list with no device, stops the run.
