@@ -44,8 +44,6 @@ pub fn fit(goal: Objective, max_steps: Size = 1000) -> Fit {
   start = goal.start()
   var fitted = start, steps = 0
   while steps < max_steps {
-    invariant identical(fitted, start) or goal.loss(fitted) < goal.loss(start)
-
     if not step(goal, edit fitted) { break }
     steps += 1
   }

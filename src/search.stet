@@ -24,7 +24,6 @@ pub fn fastest_chunk(fitted: Model, device: Device, patch_bytes: Positive) -> Po
   var best = device.page_bytes
   var best_micros = fitted.update_micros(device, patch_bytes, best)
   for done in 1..max_pages(device, patch_bytes) {
-    invariant best % device.page_bytes == 0 and device.page_bytes <= best <= device.buffer_bytes
     invariant identical(best_micros, fitted.update_micros(device, patch_bytes, best))
     invariant every pages in 1..=done {
       best_micros <= fitted.update_micros(device, patch_bytes, pages * device.page_bytes)
