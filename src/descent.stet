@@ -23,11 +23,13 @@ fn step(goal: Objective, edit fitted: Model) -> Bool {
     identical(fitted, old fitted)
   }
 
+  claim if result { fitted.is_sound() }
+
   loss = goal.loss(fitted)
   var move = goal.target(fitted) - fitted
   for _ in 0..max_halvings {
     next = fitted + move
-    if goal.loss(next) < loss {  // This is false for a NaN, so one is never kept.
+    if next.is_sound() and goal.loss(next) < loss {  // A loss that's NaN is never lower.
       fitted = next
       return true
     }
@@ -41,7 +43,16 @@ fn step(goal: Objective, edit fitted: Model) -> Bool {
 pub fn fit(goal: Objective, max_steps: Size = 1000) -> Fit {
   claim identical(result.model, goal.start()) or goal.loss(result.model) < goal.loss(goal.start())
 
+  // The parameters are finite and not negative, and the link has a chance of failing.
+  claim every line in [result.model.erase, result.model.write, result.model.hazard] {
+    every value in [line.fixed, line.per_unit] { value.is_finite() and value >= 0.0 }
+  }
+
+  claim result.model.hazard.fixed > 0.0 or result.model.hazard.per_unit > 0.0
+  claim result.model.is_sound()
+
   start = goal.start()
+  if not start.is_sound() { panic("the logs' averages don't make a sound model") }
   var fitted = start, steps = 0
   while steps < max_steps {
     if not step(goal, edit fitted) { break }

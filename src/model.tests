@@ -44,8 +44,19 @@ test "the expected time is the average of simulated updates" {
 }
 
 test "a probability is neither 0 nor 1, however good or bad the link is" {
-  hazard = each(0.0, 1e-320, 1e-20, 40.0, 1e300, F64.infinity())
+  hazard = each(5e-324, 1e-320, 1e-20, 40.0, 1e300, F64.infinity())
   expect 0.0 < probability_of(hazard) < 1.0
+}
+
+test "a model isn't sound if a parameter is negative or not finite, or its link can't fail" {
+  model = model_with(Line { fixed: 0.1, per_unit: 0.1 })
+  bad = each(-5e-324, -1.0, F64.infinity(), -F64.infinity(), F64.nan())
+  line = each(Line { fixed: bad, per_unit: 1.0 }, Line { fixed: 1.0, per_unit: bad })
+  expect model.is_sound()
+  expect not Model { ..model, erase: line }.is_sound()
+  expect not Model { ..model, write: line }.is_sound()
+  expect not model_with(line).is_sound()
+  expect not model_with(Line { fixed: 0.0, per_unit: 0.0 }).is_sound()
 }
 
 test "a time that's too long for a float is infinite" {

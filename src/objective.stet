@@ -25,7 +25,8 @@ fn Series.new(tallies: Map<Positive, Tally>) -> Series {
     mean: F64(row.value.total) / F64(row.value.count),
   })
 
-  mean = points.sum(point => point.share * point.mean)
+  // Adding up the points' rounded shares could make the fraction that was lost more than 1.
+  mean = F64(rows.sum(row => row.value.total)) / count
   Series { points, count, mean }
 }
 

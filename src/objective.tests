@@ -37,6 +37,13 @@ test "descent starts from the logs' averages" {
   expect is_close(fitted.failure_probability(9), 16.5 / 101.0)
 }
 
+test "the start is sound, however many chunks were logged and lost" {
+  count = each(1, 1_000_000, 100_000_000_000)
+  lost = each(0, count)
+  transfers = tallies(List.filled_by(each(1, 9, 1000, 9999), i => (i + 1, count, lost)))
+  expect Objective(Samples { ..samples(), transfers }).start().is_sound()
+}
+
 // The target for erases of 1 page and 3 pages that took these times.
 fn is_erase_target(one: Int, three: Int, expected: Line) -> Bool {
   erases = tallies([(1, 1, one), (3, 1, three)])

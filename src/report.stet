@@ -44,6 +44,8 @@ fn parameters(fit: Fit) -> Text {
 }
 
 fn candidates(fitted: Model, device: Device, patch_bytes: Positive, winner: Positive) -> Text {
+  proved require fitted.is_sound()
+
   var rows: List<List<Text>> = [["pages", "bytes", "P(lost)", "expected time"]]
   for pages in 1..=search.max_pages(device, patch_bytes) {
     bytes = pages * device.page_bytes
@@ -100,6 +102,8 @@ pub fn heading(name: Str, device: Device) -> Text {
 
 // Returns a device's parameters, its candidates, the winner and any warnings.
 pub fn tuning(samples: Samples, fit: Fit, device: Device, patch_bytes: Positive) -> Text {
+  proved require fit.model.is_sound()
+
   winner = search.fastest_chunk(fit.model, device, patch_bytes)
   pages = device.pages_for(winner).with_noun("page", "pages")
   time = seconds(fit.model.update_micros(device, patch_bytes, winner))

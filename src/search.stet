@@ -11,6 +11,8 @@ pub fn max_pages(device: Device, patch_bytes: Positive) -> Positive {
 
 // Returns the size in bytes. If several are equally fast, it's the smallest of them.
 pub fn fastest_chunk(fitted: Model, device: Device, patch_bytes: Positive) -> Positive {
+  proved require fitted.is_sound()
+
   // The chunk is a whole number of pages, at least one, and fits the receive buffer.
   claim result % device.page_bytes == 0
   claim device.page_bytes <= result <= device.buffer_bytes
