@@ -14,34 +14,45 @@ pub data Fit {
 // Halving a step this often makes it too short to change the loss.
 const max_halvings = 80
 
-// Takes one step, halving it until the loss falls. Returns false if it never does.
-fn step(goal: Objective, edit fitted: Model) -> Bool {
-  // No step is kept if it raises the loss on the logs.
-  claim if result {
-    goal.loss(fitted) < goal.loss(old fitted)
-  } else {
-    identical(fitted, old fitted)
-  }
+// Returns where one step leads, halving it until the loss falls. Returns none if it never does.
+fn step(goal: Objective, from: Model) -> Model? {
+  claim if result is some(next) { next.is_sound() and goal.loss(next) < goal.loss(from) }
 
-  claim if result { fitted.is_sound() }
-
-  loss = goal.loss(fitted)
-  var move = goal.target(fitted) - fitted
+  loss = goal.loss(from)
+  var move = goal.target(from) - from
   for _ in 0..max_halvings {
-    next = fitted + move
-    if next.is_sound() and goal.loss(next) < loss {  // A loss that's NaN is never lower.
-      fitted = next
-      return true
-    }
-
+    next = from + move
+    if next.is_sound() and goal.loss(next) < loss { return next }  // A NaN is never lower.
     move = move / 2.0
   }
 
-  false
+  none
+}
+
+// Where descent stands after this many steps, or where it stopped if that was sooner.
+spec fn after_steps(goal: Objective, start: Model, steps: Int) -> Model {
+  if steps <= 0 { return start }
+  last = after_steps(goal, start, steps - 1)
+  step(goal, last) else last
 }
 
 pub fn fit(goal: Objective, max_steps: Size = 1000) -> Fit {
   claim identical(result.model, goal.start()) or goal.loss(result.model) < goal.loss(goal.start())
+
+  // The model is reached by steps alone, and each of them lowered the loss.
+  claim identical(result.model, after_steps(goal, goal.start(), result.steps))
+  claim every done in 0..result.steps {
+    goal.loss(after_steps(goal, goal.start(), done + 1))
+      < goal.loss(after_steps(goal, goal.start(), done))
+  }
+
+  // It's called settled only if no step is left to take, and otherwise it has used all its steps.
+  claim 0 <= result.steps <= max_steps
+  claim if result.is_settled { step(goal, result.model) is none } else { result.steps == max_steps }
+
+  // The losses that are reported are the real ones.
+  claim identical(result.first_loss, goal.loss(goal.start()))
+  claim identical(result.last_loss, goal.loss(result.model))
 
   // The parameters are finite and not negative, and the link has a chance of failing.
   claim every line in [result.model.erase, result.model.write, result.model.hazard] {
@@ -55,7 +66,12 @@ pub fn fit(goal: Objective, max_steps: Size = 1000) -> Fit {
   if not start.is_sound() { panic("the logs' averages don't make a sound model") }
   var fitted = start, steps = 0
   while steps < max_steps {
-    if not step(goal, edit fitted) { break }
+    invariant identical(fitted, after_steps(goal, start, steps))
+    invariant every done in 0..steps {
+      goal.loss(after_steps(goal, start, done + 1)) < goal.loss(after_steps(goal, start, done))
+    }
+
+    fitted = step(goal, fitted) else break
     steps += 1
   }
 
@@ -65,5 +81,14 @@ pub fn fit(goal: Objective, max_steps: Size = 1000) -> Fit {
     first_loss: goal.loss(start),
     last_loss: goal.loss(fitted),
     is_settled: steps < max_steps,
+  }
+}
+
+// Wherever a fit is cut short, letting it take one more step never raises the loss.
+pub proof fn another_step_never_hurts(goal: Objective, limit: Size, longer_limit: Size) {
+  require longer_limit == limit + 1
+
+  claim if fit(goal, limit) returns shorter and fit(goal, longer_limit) returns longer {
+    identical(longer.model, shorter.model) or goal.loss(longer.model) < goal.loss(shorter.model)
   }
 }

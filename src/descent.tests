@@ -100,7 +100,8 @@ test "logs that make the loss a narrow valley, where descent once stalled" {
 // Each power of two below 2^bits is about as likely as any other.
 fn any_magnitude(edit rng: random.Rng, bits: Int) -> Int { 1 + rng.below(1 << rng.below(bits + 1)) }
 
-test "no line fits the logs better, however lopsided they are" (seed: u32) {
+// Returns the rows for the timings, and those for the link.
+fn lopsided_rows(seed: u32) -> (List<Row>, List<Row>) {
   var rng = random.new(seed), times = List<Row>(), transfers = List<Row>(), length = 0
   for _ in 0..rng.between(1, 5) {
     length += any_magnitude(edit rng, 18)
@@ -110,5 +111,29 @@ test "no line fits the logs better, however lopsided they are" (seed: u32) {
     transfers.push((length, count, if rng.chance(0.8) { rare } else { count - rare }))
   }
 
+  (times, transfers)
+}
+
+test "no line fits the logs better, however lopsided they are" (seed: u32) {
+  (times, transfers) = lopsided_rows(seed)
   expect is_best_fit(times, transfers)
+}
+
+// The claims take `loss` on trust, so this measures each step with the plain versions.
+fn plain_loss(times: [Row], transfers: [Row], fitted: Model) -> F64 {
+  timings = F64(times.sum(row => row.1))
+  mean = max(times.sum(row => F64(row.2)) / timings, 1.0)
+  attempts = F64(transfers.sum(row => row.1))
+  lost = (F64(transfers.sum(row => row.2)) + 0.5) * attempts / (attempts + 1.0)
+  time_error = squared_error(times, fitted.erase) + squared_error(times, fitted.write)
+  time_error / (2.0 * timings * mean * mean) + link_error(transfers, fitted.hazard) / lost
+}
+
+test "the loss that each step lowers is the misfit to the logs" (seed: u32) {
+  (times, transfers) = lopsided_rows(seed)
+  goal = Objective(samples_of(times, transfers))
+  for steps in 0..=fit(goal).steps {
+    so_far = fit(goal, steps)
+    expect is_close(so_far.last_loss, plain_loss(times, transfers, so_far.model))
+  }
 }
