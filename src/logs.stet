@@ -2,6 +2,7 @@
 // needs, so memory doesn't grow with the number of lines.
 
 import ./devices { Device, Micros, Positive }
+import ./log_rules { Kind }
 
 pub table Rejection | label: LogLine {
   negative_duration | "negative duration"
@@ -34,6 +35,18 @@ pub fn Logs.new(take devices: Map<Text, Device>) -> Logs { Logs { devices } }
 
 pub fn Logs.rejected(self, reason: Rejection) -> Int { @rejections.get(reason) else 0 }
 
+pub spec fn Samples.tally(self, kind: Kind, length: Positive) -> Tally? {
+  match kind {
+    :erase => @erases.get(length)
+    :write => @writes.get(length)
+    :link => @transfers.get(length)
+  }
+}
+
+pub spec fn Logs.tally(self, name: Str, kind: Kind, length: Positive) -> Tally? {
+  if @samples.get(name) is some(samples) { samples.tally(kind, length) } else { none }
+}
+
 fn parse_duration(word: Str) -> Micros {
   micros = word.to_int() else fail Rejection.malformed
   Micros.of(micros) else fail Rejection.negative_duration
@@ -49,8 +62,22 @@ fn parse_event(kind: Str, value: Str) -> Event {
   }
 }
 
-fn parse_entry(words: [Str], known: Map<Text, Device>) -> Entry {
-  [name, kind, length, value] = words else fail Rejection.malformed
+fn parse_entry(line: Str, known: Map<Text, Device>) -> Entry {
+  from line
+  proved require not log_rules.is_skipped(line)
+  claim if fails reason { log_rules.rejection(line, known) == reason }
+  claim if succeeds {
+    log_rules.is_used(line, known) and result.amount() == log_rules.amount(line)
+  }
+
+  claim if succeeds {
+    every name: Text, kind: Kind, length: Positive {
+      log_rules.belongs_to(line, known, name, kind, length)
+        == (name == result.name and result.belongs_to(kind, length))
+    }
+  }
+
+  [name, kind, length, value] = line.words().list() else fail Rejection.malformed
   device = known.get(name) else fail Rejection.unknown_device
   event = parse_event(kind, value)
   number = length.to_int() else fail Rejection.malformed
@@ -64,7 +91,38 @@ fn record(edit tallies: Map<Positive, Tally>, length: Positive, amount: Int) {
   tally.total += amount
 }
 
+// Whether `after` is `before` with one more line, which added `amount` to its total.
+spec fn has_one_more(after: Tally?, before: Tally?, amount: Int) -> Bool {
+  after is some(tally)
+    and tally.count == (before?.count else 0) + 1
+    and tally.total == (before?.total else 0) + amount
+}
+
+spec fn Entry.belongs_to(self, kind: Kind, length: Int) -> Bool {
+  match @event {
+    :erase(_) => kind == :erase and length == @device.pages_for(@bytes)
+    :write(_) => kind == :write and length == @bytes
+    :delivered | :lost => kind == :link and length == @bytes
+  }
+}
+
+spec fn Entry.amount(self) -> Int {
+  match @event {
+    :erase(micros) | :write(micros) => micros
+    :delivered => 0
+    :lost => 1
+  }
+}
+
 fn Samples.add(edit self, entry: Entry) {
+  claim every kind: Kind, length: Positive {
+    if entry.belongs_to(kind, length) {
+      has_one_more(@tally(kind, length), (old self).tally(kind, length), entry.amount())
+    } else {
+      @tally(kind, length) == (old self).tally(kind, length)
+    }
+  }
+
   match entry.event {
     :erase(micros) => record(edit @erases, entry.device.pages_for(entry.bytes), micros)
     :write(micros) => record(edit @writes, entry.bytes, micros)
@@ -78,29 +136,55 @@ fn Logs.reject(edit self, reason: Rejection) -> Rejection {
   reason
 }
 
-fn Logs.add_words(edit self, words: [Str]) -> Rejection? {
-  // A line with an unknown device or a negative duration is rejected.
-  claim if words.size > 0 and not @devices.has(words[0]) { result is not none }
-  claim if words.size > 3 and words[3].to_int() is some(micros) and micros < 0 {
-    result is not none
+fn Logs.accept(edit self, entry: Entry) {
+  claim every name: Text, kind: Kind, length: Positive {
+    before = (old self).tally(name, kind, length)
+    if name == entry.name and entry.belongs_to(kind, length) {
+      has_one_more(@tally(name, kind, length), before, entry.amount())
+    } else {
+      @tally(name, kind, length) == before
+    }
   }
 
-  // A rejected line is counted, and never used.
-  claim if result is some(reason) {
-    @rejected(reason) == (old self).rejected(reason) + 1
-      and identical(@samples, old @samples)
-      and @used == old @used
-  }
-
-  entry = parse_entry(words, @devices) catch reason { return @reject(reason) }
   @samples.get_or_insert(entry.name, Samples {}).add(entry)
   @used += 1
-  none
 }
 
 // Uses the line, or counts it as rejected and returns why.
 pub fn Logs.add_line(edit self, line: [u8]) -> Rejection? {
+  // Exactly the bad lines are rejected, and each is counted once, under its own reason.
+  claim result == log_rules.rejection(line, @devices)
+  claim every reason: Rejection {
+    @rejected(reason) == (old self).rejected(reason) + Int(result == reason)
+  }
+
+  // Whatever else a line holds, it isn't used if it has an unknown device or a negative duration.
+  claim if result is none and not log_rules.is_skipped(line) {
+    words = line.word_list()
+    words.size == 4
+      and words[0].utf8() is some(name)
+      and @devices.has(name)
+      and (parsed_int(words[3]) else 0) >= 0
+  }
+
+  // Every good line is used, and no other line touches the fit's data.
+  claim @used == old @used + Int(log_rules.is_used(line, @devices))
+  claim log_rules.is_used(line, @devices) or identical(@samples, old @samples)
+  claim identical(@devices, old @devices)
+
+  // A good line is added to one tally, which is its own device's.
+  claim every name: Text, kind: Kind, length: Positive {
+    before = (old self).tally(name, kind, length)
+    if log_rules.belongs_to(line, @devices, name, kind, length) {
+      has_one_more(@tally(name, kind, length), before, log_rules.amount(line))
+    } else {
+      @tally(name, kind, length) == before
+    }
+  }
+
   if devices.is_ignored(line) { return none }
   text = line.utf8() else return @reject(:malformed)
-  @add_words(text.words().list())
+  entry = parse_entry(text, @devices) catch reason { return @reject(reason) }
+  @accept(entry)
+  none
 }

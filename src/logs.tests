@@ -38,6 +38,10 @@ table BadLine     | line: Str                             | reason: Rejection {
   other_kind      | "soil read 256 1"                     | :malformed
   no_length       | "soil write 0 1"                      | :malformed
   negative_length | "soil link -256 ok"                   | :malformed
+  word_length     | "soil write big 1"                    | :malformed
+  short_stranger  | "sea write -1"                        | :malformed
+  negative_both   | "soil erase -256 -1"                  | :negative_duration
+  negative_link   | "soil link 256 -1"                    | :malformed
   fraction        | "soil write 256 1.5"                  | :malformed
   too_large       | "soil write 256 99999999999999999999" | :malformed
   other_outcome   | "soil link 256 maybe"                 | :malformed
