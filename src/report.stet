@@ -43,33 +43,91 @@ fn parameters(fit: Fit) -> Text {
     """
 }
 
-fn candidates(fitted: Model, device: Device, patch_bytes: Positive, winner: Positive) -> Text {
+fn candidate_row(
+  fitted: Model,
+  device: Device,
+  patch_bytes: Positive,
+  pages: Positive,
+  winner: Positive,
+) -> List<Text> {
   proved require fitted.is_sound()
 
-  var rows: List<List<Text>> = [["pages", "bytes", "P(lost)", "expected time"]]
-  for pages in 1..=search.max_pages(device, patch_bytes) {
-    bytes = pages * device.page_bytes
-    var row: List<Text> = [
-      "{pages}",
-      "{bytes}",
-      percent(fitted.failure_probability(min(bytes, patch_bytes))),
-      seconds(fitted.update_micros(device, patch_bytes, bytes)),
-    ]
+  // A row has its own size's figures, and a star only if that size is the winner.
+  spec size = pages * device.page_bytes
+  claim result.size == if size == winner { 5 } else { 4 }
+  claim result[0] == signed_decimal(pages) and result[1] == signed_decimal(size)
+  claim result[2] == percent(fitted.failure_probability(min(size, patch_bytes)))
+  claim result[3] == seconds(fitted.update_micros(device, patch_bytes, size))
+  claim if size == winner { result[4] == "*" }
 
-    if bytes == winner { row.push("*") }
-    rows.push(row)
+  bytes = pages * device.page_bytes
+  var row: List<Text> = [
+    "{pages}",
+    "{bytes}",
+    percent(fitted.failure_probability(min(bytes, patch_bytes))),
+    seconds(fitted.update_micros(device, patch_bytes, bytes)),
+  ]
+
+  if bytes == winner { row.push("*") }
+  row
+}
+
+fn candidate_rows(
+  fitted: Model,
+  device: Device,
+  patch_bytes: Positive,
+  winner: Positive,
+) -> List<List<Text>> {
+  proved require fitted.is_sound()
+
+  // Below the headings, there's a row for each candidate, in order.
+  claim result.size == 1 + search.max_pages(device, patch_bytes)
+  claim every pages in 1..result.size {
+    result[pages] == candidate_row(fitted, device, patch_bytes, pages, winner)
   }
 
+  var rows: List<List<Text>> = [["pages", "bytes", "P(lost)", "expected time"]]
+  for done in 0..search.max_pages(device, patch_bytes) {
+    invariant rows.size == 1 + done
+    invariant every pages in 1..=done {
+      rows[pages] == candidate_row(fitted, device, patch_bytes, pages, winner)
+    }
+
+    rows.push(candidate_row(fitted, device, patch_bytes, done + 1, winner))
+  }
+
+  rows
+}
+
+fn aligned(rows: [List<Text>]) -> Text {
   unicode.format_table(rows, [:right, :right, :right, :right])
 }
 
+fn winner_line(fitted: Model, device: Device, patch_bytes: Positive, winner: Positive) -> Text {
+  proved require fitted.is_sound() and winner % device.page_bytes == 0
+  claim result
+    == "winner: ".bytes
+      + signed_decimal(winner)
+      + " bytes ("
+      + (winner / device.page_bytes).with_noun("page", "pages")
+      + "), expected time "
+      + seconds(fitted.update_micros(device, patch_bytes, winner))
+      + "\n"
+
+  pages = device.pages_for(winner).with_noun("page", "pages")
+  time = seconds(fitted.update_micros(device, patch_bytes, winner))
+  "winner: {winner} bytes ({pages}), expected time {time}\n"
+}
+
+const unsettled = "the fit was still improving when its steps ran out"
+
 // The reasons to doubt a winner, whose longest chunk holds `sent_bytes`.
 fn warnings(samples: Samples, fit: Fit, sent_bytes: Positive) -> List<Text> {
+  claim fit.is_settled or result.has(unsettled)
+
   Samples { erases, writes, transfers } = samples
   var found = List<Text>()
-  if not fit.is_settled {
-    found.push("the fit was still improving when its steps ran out")
-  }
+  if not fit.is_settled { found.push(unsettled) }
 
   for (kind, lengths) in [
     ("erase", erases.size),
@@ -95,6 +153,14 @@ fn warnings(samples: Samples, fit: Fit, sent_bytes: Positive) -> List<Text> {
   found
 }
 
+fn warning_lines(found: [Text]) -> Text {
+  claim result == found.flat_map(warning => "warning: {warning}\n".bytes)
+
+  var text = ""
+  for warning in found { text.add("warning: {warning}\n") }
+  text
+}
+
 pub fn heading(name: Str, device: Device) -> Text {
   sizes = "{device.page_bytes}-byte pages, {device.buffer_bytes}-byte buffer"
   "\ndevice {printf.replace_control_chars(name)}: {sizes}\n"
@@ -104,14 +170,20 @@ pub fn heading(name: Str, device: Device) -> Text {
 pub fn tuning(samples: Samples, fit: Fit, device: Device, patch_bytes: Positive) -> Text {
   proved require fit.model.is_sound()
 
-  winner = search.fastest_chunk(fit.model, device, patch_bytes)
-  pages = device.pages_for(winner).with_noun("page", "pages")
-  time = seconds(fit.model.update_micros(device, patch_bytes, winner))
-  var text = "{parameters(fit)}\n{candidates(fit.model, device, patch_bytes, winner)}\n"
-  text.add("winner: {winner} bytes ({pages}), expected time {time}\n")
-  for warning in warnings(samples, fit, min(winner, patch_bytes)) {
-    text.add("warning: {warning}\n")
-  }
+  // The starred row and the winner's line both have the size that the search found.
+  spec fastest = search.fastest_chunk(fit.model, device, patch_bytes)
+  claim result == concat([
+    parameters(fit),
+    "\n",
+    aligned(candidate_rows(fit.model, device, patch_bytes, fastest)),
+    "\n",
+    winner_line(fit.model, device, patch_bytes, fastest),
+    warning_lines(warnings(samples, fit, min(fastest, patch_bytes))),
+  ])
 
-  text
+  winner = search.fastest_chunk(fit.model, device, patch_bytes)
+  candidates = aligned(candidate_rows(fit.model, device, patch_bytes, winner))
+  verdict = winner_line(fit.model, device, patch_bytes, winner)
+  doubts = warning_lines(warnings(samples, fit, min(winner, patch_bytes)))
+  "{parameters(fit)}\n{candidates}\n{verdict}{doubts}"
 }

@@ -1,4 +1,4 @@
-import ./helpers { tallies }
+import ./helpers { plain_seconds, tallies }
 
 const fit = Fit {
   model: Model {
@@ -33,6 +33,49 @@ test "the parameters, each candidate and the winner" {
     winner: 200 bytes (2 pages), expected time 4.909 s
 
     """
+}
+
+type Small = Int where 1 <= it <= 300
+
+// The claims stop at the table's cells, so this reads the finished text, as an engineer would.
+test "the one starred row is the fastest, and the winner's line repeats it" (
+  page_bytes: Small,
+  spare_bytes: u8,
+  patch_bytes: Small,
+  flakiness: u8,
+  ack_millis: u8,
+) {
+  buffer_bytes = page_bytes + spare_bytes
+  device = Device {
+    page_bytes,
+    buffer_bytes,
+    bits_per_second: 800,
+    ack_micros: 1000 * Int(ack_millis),
+  }
+
+  hazard = Line { fixed: 0.1, per_unit: F64(flakiness) / 10_000.0 }
+  values = [500.0, 2000.0, 100.0, 4.0, hazard.fixed, hazard.per_unit]
+  fitted = Fit { ..fit, model: Model { ..fit.model, hazard } }
+  text = tuning(samples_with([(100, 9, 1)]), fitted, device, patch_bytes)
+  rows = text.split_text("\n\n").list()[1].lines()[1..].map(line => line.words().list())
+
+  sizes = List.filled_by(buffer_bytes / page_bytes, i => (i + 1) * page_bytes)
+  times = sizes.map(bytes => plain_seconds(values, device, patch_bytes, bytes))
+  expect rows.size == sizes.count(bytes => bytes - page_bytes < patch_bytes)
+  for i, row in rows {
+    lost = 1.0 - (-0.1 - hazard.per_unit * F64(min(sizes[i], patch_bytes))).exp()
+    expect row[0] == "{i + 1}" and row[1] == "{sizes[i]}"
+    expect row[2].trim_suffix("%").to_float() is some(shown)
+      and (shown - 100.0 * lost).abs() < 0.0051
+    expect row[3].to_float() is some(shown) and (shown - times[i]).abs() < 0.00051
+  }
+
+  expect rows.count(row => row.has("*")) == 1
+  best = rows.find_where(row => row.has("*")) else panic("one row has a star")
+  expect times.all(time => times[best] <= time * (1.0 + 1e-12))
+  pages = if best == 0 { "1 page" } else { "{best + 1} pages" }
+  expect text.lines().filter(line => line.starts_with("winner"))
+    == ["winner: {sizes[best]} bytes ({pages}), expected time {rows[best][3]} s"]
 }
 
 test "a probability is never printed as 0 or 1" (probability: Probability) {

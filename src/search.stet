@@ -6,6 +6,11 @@ import ./model { Model }
 // The candidates are the chunks of 1 to this many pages. They end at the receive buffer, or at the
 // first size that holds the whole patch, since any larger size would send the same single chunk.
 pub fn max_pages(device: Device, patch_bytes: Positive) -> Positive {
+  claim result * device.page_bytes <= device.buffer_bytes
+  claim (result - 1) * device.page_bytes < patch_bytes
+  claim (result + 1) * device.page_bytes > device.buffer_bytes
+    or result * device.page_bytes >= patch_bytes
+
   min(device.buffer_bytes / device.page_bytes, device.pages_for(patch_bytes))
 }
 
@@ -23,12 +28,24 @@ pub fn fastest_chunk(fitted: Model, device: Device, patch_bytes: Positive) -> Po
       <= fitted.update_micros(device, patch_bytes, pages * device.page_bytes)
   }
 
+  // It's one of the candidates, and every smaller one is slower.
+  claim result / device.page_bytes <= max_pages(device, patch_bytes)
+  claim every pages in 1..result / device.page_bytes {
+    fitted.update_micros(device, patch_bytes, result)
+      < fitted.update_micros(device, patch_bytes, pages * device.page_bytes)
+  }
+
   var best = device.page_bytes
   var best_micros = fitted.update_micros(device, patch_bytes, best)
   for done in 1..max_pages(device, patch_bytes) {
     invariant identical(best_micros, fitted.update_micros(device, patch_bytes, best))
     invariant every pages in 1..=done {
       best_micros <= fitted.update_micros(device, patch_bytes, pages * device.page_bytes)
+    }
+
+    invariant best / device.page_bytes <= done
+    invariant every pages in 1..best / device.page_bytes {
+      best_micros < fitted.update_micros(device, patch_bytes, pages * device.page_bytes)
     }
 
     bytes = (done + 1) * device.page_bytes
