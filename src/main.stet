@@ -2,10 +2,8 @@
 
 import cli
 import io
-import ./descent
 import ./devices { Device, Positive }
 import ./logs { Logs }
-import ./objective { Objective }
 import ./report
 
 // Fits erase, write and link models to device logs, and picks each device's fastest chunk size.
@@ -56,29 +54,50 @@ fn read_inputs(options: Options) -> Logs {
 }
 
 // Returns whether every device was tuned.
-fn print_tunings(read: Logs, patch_bytes: Positive, add: fn([u8]) fails io.Error) -> Bool {
-  var is_complete = true
-  add(report.line_counts(read))
-  for name, device in read.devices {
-    add(report.heading(name, device))
-    samples = read.samples.get(name) else logs.Samples {}
-    goal = Objective(samples) catch kind {
-      add("not tuned: the logs have no usable {kind.name} line for it\n")
-      is_complete = false
-      continue
-    }
-
-    add(report.tuning(samples, descent.fit(goal), device, patch_bytes))
+fn print_report(read: Logs, patch_bytes: Positive) -> Bool {
+  // Each device is printed once, in the list's order, with its own outcome under its own heading.
+  claim if succeeds {
+    io.printed()
+      == report.line_counts(read).bytes + read.devices.entry_list().flat_map(device => {
+        report.heading(device.key, device.value).bytes
+          + report.outcome(read, device.key, device.value, patch_bytes).text
+      })
   }
+
+  claim if succeeds {
+    result == every name, device in read.devices {
+      report.outcome(read, name, device, patch_bytes).is_tuned
+    }
+  }
+
+  var is_complete = true
+  io.with_stdout(add => {
+    add(report.line_counts(read))
+    for name, device in read.devices {
+      add(report.heading(name, device))
+      outcome = report.outcome(read, name, device, patch_bytes)
+      add(outcome.text)
+      if not outcome.is_tuned { is_complete = false }
+    }
+  })
 
   is_complete
 }
 
 fn main() -> u8 {
+  // The one report is for the logs that were read, and for the patch size that was asked for.
+  claim print_report.calls.size <= 1
+  claim before print_report(printed, patch_bytes) {
+    any read_inputs(asked) returned found {
+      identical(printed, found) and patch_bytes == asked.patch_bytes
+    }
+  }
+
+  claim if result == 0 { print_report returned true or cli.report called }
+
   options = cli.read<Options>("chunk-tuner") catch e { return cli.report(e) }
   read = read_inputs(options) catch e { return io.report(2, "chunk-tuner: {e.message}") }
-  var is_complete = false
-  io.with_stdout(add => { is_complete = print_tunings(read, options.patch_bytes, add) }) catch e {
+  is_complete = print_report(read, options.patch_bytes) catch e {
     return io.report(3, "chunk-tuner: the output is incomplete: {e}")
   }
 

@@ -1,5 +1,7 @@
 // These tests run the real main on a simulated machine.
+import random
 import server/scenarios { CommandResult, run_command, write_file }
+import ./helpers { is_close, plain_seconds }
 
 const flash_lines = """
   soil erase 256 21000
@@ -125,5 +127,87 @@ test "any usable logs settle on a winner" (first: Record, others: List<Record>) 
     output = run_command(tune, input: input)
     expect output.exit_code == 0 and output.stdout.contains("\nwinner: ")
     expect not output.stdout.contains("nan") and not output.stdout.contains("steps ran out")
+  })
+}
+
+// The names are alike and the hardware isn't, so that a mix-up shows.
+const fleet: [Str] = [
+  "soil 256 1100 50000 30000",
+  "Soil 100 900 9600 5000",
+  "soil2 512 4096 250000 90000",
+]
+
+// Noisy lines of each kind. There are few lengths, so that they repeat within a device and across
+// them.
+fn noisy_lines(edit rng: random.Rng, name: Str) -> List<Text> {
+  var lines = List<Text>()
+  for _ in 0..rng.between(1, 30) {
+    bytes = 150 * rng.between(1, 12)
+    lines.push("{name} erase {bytes} {80 * bytes + rng.below(9000)}")
+    lines.push("{name} write {bytes} {4 * bytes + rng.below(900)}")
+    lines.push("{name} link {bytes} {if rng.below(3000) < bytes { "lost" } else { "ok" }}")
+  }
+
+  lines
+}
+
+const bad_lines: [Str] = [
+  "soil erase 150 -1",
+  "Soil write 300 -70000",
+  "SOIL link 150 lost",
+  "soil3 write 150 9",
+  "soil2 link 150",
+]
+
+fn numbers_in(line: Str) -> List<F64> {
+  line.replace("(", " ").words().filter_map(word => word.to_float())
+}
+
+// Works a device's winner out again, from the parameters that were printed for it.
+fn is_winner_right(section: Str, device: Device) -> Bool {
+  [_, _, _, erase, write, link, ..] = section.lines() else return false
+  values = numbers_in(erase) + numbers_in(write) + numbers_in(link)[1..]
+  [bytes, _, time] =
+    numbers_in(section.cut_text("winner:").1?.cut('\n').0 else "") else return false
+  sizes = List.filled_by(device.buffer_bytes / device.page_bytes, i => (i + 1) * device.page_bytes)
+  sizes.any(
+    size => F64(size) == bytes and is_close(plain_seconds(values, device, 30720, size), time, 1e-3)
+  ) and sizes.all(size => time <= plain_seconds(values, device, 30720, size) * (1.0 + 1e-3))
+}
+
+test "each device in a mixed log gets the winner that its own lines give" (seed: u32)
+    with scenarios {
+  var rng = random.new(seed)
+  with_tool(() => {
+    var mixed: List<Text> = bad_lines.map(line => "{line}"), sections = ""
+    for listed in fleet {
+      name = listed.cut(' ').0
+      own = noisy_lines(edit rng, name)
+      write_file("devices", listed)
+      section = after_counts(run_command(tune, input: own.join("\n")))
+      expect is_winner_right(section, devices.parse(listed)[name])
+      sections.add(section)
+      mixed.append(own)
+    }
+
+    rng.shuffle(edit mixed)
+    write_file("devices", fleet.join("\n"))
+    output = run_command(tune, input: mixed.join("\n"))
+    expect output.exit_code == 0
+    expect output.stdout
+      == "log lines: {mixed.size - 5} used, 5 rejected "
+        + "(2 negative duration, 2 unknown device, 1 malformed)\n{sections}"
+  })
+}
+
+test "a listed device that the logs never name isn't given another's lines" with scenarios {
+  with_tool(() => {
+    alone = after_counts(run_command("{tune} flash link"))
+    write_file("devices", "soil 256 1100 50000 30000\nair 64 64 9600 0\n")
+    output = run_command("{tune} flash link")
+    expect output.exit_code == 1
+    expect after_counts(output)
+      == "{alone}\ndevice air: 64-byte pages, 64-byte buffer\n"
+        + "not tuned: the logs have no usable erase line for it\n"
   })
 }

@@ -6,6 +6,7 @@ import ./descent { Fit }
 import ./devices { Device, Positive }
 import ./logs { Logs, Rejection, Samples }
 import ./model { ExpectedMicros, Line, Model, Probability }
+import ./objective { Objective }
 import ./search
 
 pub fn line_counts(read: Logs) -> Text {
@@ -167,7 +168,7 @@ pub fn heading(name: Str, device: Device) -> Text {
 }
 
 // Returns a device's parameters, its candidates, the winner and any warnings.
-pub fn tuning(samples: Samples, fit: Fit, device: Device, patch_bytes: Positive) -> Text {
+fn tuning(samples: Samples, fit: Fit, device: Device, patch_bytes: Positive) -> Text {
   proved require fit.model.is_sound()
 
   // The starred row and the winner's line both have the size that the search found.
@@ -186,4 +187,28 @@ pub fn tuning(samples: Samples, fit: Fit, device: Device, patch_bytes: Positive)
   verdict = winner_line(fit.model, device, patch_bytes, winner)
   doubts = warning_lines(warnings(samples, fit, min(winner, patch_bytes)))
   "{parameters(fit)}\n{candidates}\n{verdict}{doubts}"
+}
+
+// What's printed below a device's heading.
+pub data Outcome { text: Text, is_tuned: Bool }
+
+pub fn outcome(read: Logs, name: Str, device: Device, patch_bytes: Positive) -> Outcome {
+  // A device is tuned if it has lines of each kind, and from its own lines alone.
+  claim result.is_tuned
+    == (read.samples.get(name) is some(own)
+      and own.erases.size > 0
+      and own.writes.size > 0
+      and own.transfers.size > 0)
+  claim if result.is_tuned {
+    read.samples.get(name) is some(own)
+      and result.text == tuning(own, descent.fit(Objective(own)), device, patch_bytes)
+  }
+
+  samples = read.samples.get(name) else Samples {}
+  goal = Objective(samples) catch kind {
+    text = "not tuned: the logs have no usable {kind.name} line for it\n"
+    return Outcome { text, is_tuned: false }
+  }
+
+  Outcome { text: tuning(samples, descent.fit(goal), device, patch_bytes), is_tuned: true }
 }
