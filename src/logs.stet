@@ -29,6 +29,27 @@ pub type Logs {
   pub readonly samples: Map<Text, Samples> = Map(),
   pub readonly used: Int = 0,
   rejections: Map<Rejection, Int> = Map(),
+  pub readonly lines: ProofOnly<List<List<u8>>> = proof_only([]),  // All that add_line was given.
+}
+  // Every count and tally is exactly what those lines add up to.
+  claim @used == @lines.count(line => log_rules.is_used(line, @devices))
+  claim every reason: Rejection {
+    (@rejections.get(reason) else 0)
+      == @lines.count(line => log_rules.rejection(line, @devices) == reason)
+  }
+  claim every name: Text, kind: Kind, length: Positive {
+    is_tally_of(
+      tally_in(@samples, name, kind, length),
+      @lines.filter(line => log_rules.belongs_to(line, @devices, name, kind, length)),
+    )
+  }
+
+pub spec fn is_tally_of(tally: Tally?, lines: [List<u8>]) -> Bool {
+  match tally {
+    none => lines.size == 0
+    some(Tally { count, total }) =>
+      count == lines.size > 0 and total == lines.sum(line => log_rules.amount(line))
+  }
 }
 
 pub fn Logs.new(take devices: Map<Text, Device>) -> Logs { Logs { devices } }
@@ -43,8 +64,13 @@ pub spec fn Samples.tally(self, kind: Kind, length: Positive) -> Tally? {
   }
 }
 
-pub spec fn Logs.tally(self, name: Str, kind: Kind, length: Positive) -> Tally? {
-  if @samples.get(name) is some(samples) { samples.tally(kind, length) } else { none }
+pub spec fn tally_in(
+  samples: Map<Text, Samples>,
+  name: Str,
+  kind: Kind,
+  length: Positive,
+) -> Tally? {
+  if samples.get(name) is some(own) { own.tally(kind, length) } else { none }
 }
 
 fn parse_duration(word: Str) -> Micros {
@@ -131,27 +157,28 @@ fn Samples.add(edit self, entry: Entry) {
   }
 }
 
-fn Logs.reject(edit self, reason: Rejection) -> Rejection {
-  @rejections.get_or_insert(reason, 0) += 1
+fn reject(edit rejections: Map<Rejection, Int>, reason: Rejection) -> Rejection {
+  rejections.get_or_insert(reason, 0) += 1
   reason
 }
 
-fn Logs.accept(edit self, entry: Entry) {
+fn accept(edit samples: Map<Text, Samples>, entry: Entry) {
   claim every name: Text, kind: Kind, length: Positive {
-    before = (old self).tally(name, kind, length)
+    before = tally_in(old samples, name, kind, length)
     if name == entry.name and entry.belongs_to(kind, length) {
-      has_one_more(@tally(name, kind, length), before, entry.amount())
+      has_one_more(tally_in(samples, name, kind, length), before, entry.amount())
     } else {
-      @tally(name, kind, length) == before
+      tally_in(samples, name, kind, length) == before
     }
   }
 
-  @samples.get_or_insert(entry.name, Samples {}).add(entry)
-  @used += 1
+  samples.get_or_insert(entry.name, Samples {}).add(entry)
 }
 
 // Uses the line, or counts it as rejected and returns why.
 pub fn Logs.add_line(edit self, line: [u8]) -> Rejection? {
+  claim @lines == old @lines + [line]
+
   // Exactly the bad lines are rejected, and each is counted once, under its own reason.
   claim result == log_rules.rejection(line, @devices)
   claim every reason: Rejection {
@@ -174,17 +201,19 @@ pub fn Logs.add_line(edit self, line: [u8]) -> Rejection? {
 
   // A good line is added to one tally, which is its own device's.
   claim every name: Text, kind: Kind, length: Positive {
-    before = (old self).tally(name, kind, length)
+    before = tally_in(old @samples, name, kind, length)
     if log_rules.belongs_to(line, @devices, name, kind, length) {
-      has_one_more(@tally(name, kind, length), before, log_rules.amount(line))
+      has_one_more(tally_in(@samples, name, kind, length), before, log_rules.amount(line))
     } else {
-      @tally(name, kind, length) == before
+      tally_in(@samples, name, kind, length) == before
     }
   }
 
+  @lines = proof_only(@lines + [line])
   if devices.is_ignored(line) { return none }
-  text = line.utf8() else return @reject(:malformed)
-  entry = parse_entry(text, @devices) catch reason { return @reject(reason) }
-  @accept(entry)
+  text = line.utf8() else return reject(edit @rejections, :malformed)
+  entry = parse_entry(text, @devices) catch reason { return reject(edit @rejections, reason) }
+  accept(edit @samples, entry)
+  @used += 1
   none
 }

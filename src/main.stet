@@ -56,30 +56,28 @@ fn read_inputs(options: Options) -> Logs {
 // Returns whether every device was tuned.
 fn print_report(read: Logs, patch_bytes: Positive) -> Bool {
   // Each device is printed once, in the list's order, with its own outcome under its own heading.
-  claim if succeeds {
-    io.printed()
-      == report.line_counts(read).bytes + read.devices.entry_list().flat_map(device => {
-        report.heading(device.key, device.value).bytes
-          + report.outcome(read, device.key, device.value, patch_bytes).text
-      })
-  }
-
+  claim if succeeds { io.printed() == report.whole_text(read, patch_bytes) }
   claim if succeeds {
     result == every name, device in read.devices {
-      report.outcome(read, name, device, patch_bytes).is_tuned
+      report.outcome(read.samples, name, device, patch_bytes).is_tuned
     }
   }
 
   var is_complete = true
-  io.with_stdout(add => {
-    add(report.line_counts(read))
-    for name, device in read.devices {
-      add(report.heading(name, device))
-      outcome = report.outcome(read, name, device, patch_bytes)
-      add(outcome.text)
-      if not outcome.is_tuned { is_complete = false }
+  io.write_stdout(report.line_counts(read))
+  listed = read.devices.entry_list()
+  for done, device in listed {
+    invariant io.printed()
+      == report.line_counts(read).bytes + report.sections(read.samples, listed[..done], patch_bytes)
+    invariant is_complete == every earlier in listed[..done] {
+      report.outcome(read.samples, earlier.key, earlier.value, patch_bytes).is_tuned
     }
-  })
+
+    outcome = report.outcome(read.samples, device.key, device.value, patch_bytes)
+    io.write_stdout(report.heading(device.key, device.value))
+    io.write_stdout(outcome.text)
+    if not outcome.is_tuned { is_complete = false }
+  }
 
   is_complete
 }

@@ -192,23 +192,44 @@ fn tuning(samples: Samples, fit: Fit, device: Device, patch_bytes: Positive) -> 
 // What's printed below a device's heading.
 pub data Outcome { text: Text, is_tuned: Bool }
 
-pub fn outcome(read: Logs, name: Str, device: Device, patch_bytes: Positive) -> Outcome {
+pub fn outcome(
+  by_name: Map<Text, Samples>,
+  name: Str,
+  device: Device,
+  patch_bytes: Positive,
+) -> Outcome {
   // A device is tuned if it has lines of each kind, and from its own lines alone.
   claim result.is_tuned
-    == (read.samples.get(name) is some(own)
+    == (by_name.get(name) is some(own)
       and own.erases.size > 0
       and own.writes.size > 0
       and own.transfers.size > 0)
   claim if result.is_tuned {
-    read.samples.get(name) is some(own)
+    by_name.get(name) is some(own)
       and result.text == tuning(own, descent.fit(Objective(own)), device, patch_bytes)
   }
 
-  samples = read.samples.get(name) else Samples {}
+  samples = by_name.get(name) else Samples {}
   goal = Objective(samples) catch kind {
     text = "not tuned: the logs have no usable {kind.name} line for it\n"
     return Outcome { text, is_tuned: false }
   }
 
   Outcome { text: tuning(samples, descent.fit(goal), device, patch_bytes), is_tuned: true }
+}
+
+pub spec fn sections(
+  by_name: Map<Text, Samples>,
+  listed: [MapEntry<Text, Device>],
+  patch_bytes: Positive,
+) -> [u8] {
+  listed.flat_map(device => {
+    heading(device.key, device.value).bytes
+      + outcome(by_name, device.key, device.value, patch_bytes).text
+  })
+}
+
+// All that the tool prints to standard output.
+pub spec fn whole_text(read: Logs, patch_bytes: Positive) -> [u8] {
+  line_counts(read).bytes + sections(read.samples, read.devices.entry_list(), patch_bytes)
 }
