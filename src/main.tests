@@ -200,6 +200,25 @@ test "each device in a mixed log gets the winner that its own lines give" (seed:
   })
 }
 
+// The proof of this starts at add_line, so this also moves lines between files and standard input.
+test "the report is the same however the lines are shuffled and split" (seed: u32) with scenarios {
+  var rng = random.new(seed)
+  var lines: List<Text> = bad_lines.map(line => "{line}") + ["", "# a comment"]
+  for listed in fleet { lines.append(noisy_lines(edit rng, listed.cut(' ').0)) }
+  with_tool(() => {
+    write_file("devices", fleet.join("\n"))
+    expected = run_command(tune, input: lines.join("\n"))
+    rng.shuffle(edit lines)
+    first = rng.below(lines.size + 1)
+    second = first + rng.below(lines.size + 1 - first)
+    write_file("early", lines[..first].join("\n"))
+    write_file("late", lines[second..].join("\r\n"))
+    output = run_command("{tune} early - late", input: lines[first..second].join("\n"))
+    expect expected.exit_code == 0 and output.exit_code == 0
+    expect output.stdout == expected.stdout
+  })
+}
+
 test "a listed device that the logs never name isn't given another's lines" with scenarios {
   with_tool(() => {
     alone = after_counts(run_command("{tune} flash link"))

@@ -15,9 +15,15 @@ type Point {
 // The lines of one kind.
 type Series { points: List<Point>, count: F64, mean: F64 }
 
-fn Series.new(tallies: Map<Positive, Tally>) -> Series {
-  // Sorting makes the rounding the same, whatever order the lines came in.
-  rows = tallies.entry_list().sorted_by(row => row.key)
+// Sorting makes the rounding the same, whatever order the lines came in.
+fn by_length(tallies: Map<Positive, Tally>) -> List<MapEntry<Positive, Tally>> {
+  claim is_permutation(result, tallies.entry_list())
+  claim every i in 1..result.size { result[i - 1].key < result[i].key }
+
+  tallies.entry_list().sorted_by(row => row.key)
+}
+
+fn Series.new(rows: [MapEntry<Positive, Tally>]) -> Series {
   count = F64(rows.sum(row => row.value.count))
   points = rows.map(row => Point {
     length: F64(row.key),
@@ -119,9 +125,9 @@ pub fn Objective.new(samples: Samples) -> Objective {
   if samples.writes.is_empty() { fail MissingLines.write }
   if samples.transfers.is_empty() { fail MissingLines.link }
   Objective {
-    erases: Series(samples.erases),
-    writes: Series(samples.writes),
-    transfers: Series(samples.transfers),
+    erases: Series(by_length(samples.erases)),
+    writes: Series(by_length(samples.writes)),
+    transfers: Series(by_length(samples.transfers)),
   }
 }
 
@@ -171,4 +177,24 @@ pub fn Objective.target(self, from: Model) -> Model {
       @transfers.link_curvature(point, from.hazard)
     }),
   }
+}
+
+proof fn same_rows(a: Map<Positive, Tally>, b: Map<Positive, Tally>) {
+  require a == b
+  claim identical(by_length(a), by_length(b))
+
+  permutation_of_equal_maps(a, b)
+  permutation_transitive(by_length(a), a.entry_list(), b.entry_list())
+  permutation_transitive(by_length(a), b.entry_list(), by_length(b))
+  permutation_sorted(by_length(a), by_length(b), (x, y) => x.key < y.key)
+}
+
+// Equal tallies give the same objective to the last bit, whatever order they were made in.
+pub proof fn same_objective(a: Samples, b: Samples) {
+  require a == b
+  claim if Objective(a) returns x and Objective(b) returns y { identical(x, y) }
+
+  same_rows(a.erases, b.erases)
+  same_rows(a.writes, b.writes)
+  same_rows(a.transfers, b.transfers)
 }

@@ -1,9 +1,12 @@
 // The text that the tool prints.
 
+part line_order
+
 import printf
 import unicode
 import ./descent { Fit }
 import ./devices { Device, Positive }
+import ./log_rules { Kind }
 import ./logs { Logs, Rejection, Samples }
 import ./model { ExpectedMicros, Line, Model, Probability }
 import ./objective { Objective }
@@ -122,36 +125,59 @@ fn winner_line(fitted: Model, device: Device, patch_bytes: Positive, winner: Pos
 
 const unsettled = "the fit was still improving when its steps ran out"
 
-// The reasons to doubt a winner, whose longest chunk holds `sent_bytes`.
-fn warnings(samples: Samples, fit: Fit, sent_bytes: Positive) -> List<Text> {
-  claim fit.is_settled or result.has(unsettled)
+// How much a device's logs can say about a winner, whose longest chunk holds `sent_bytes`.
+type Coverage {
+  erase_lengths: Int,
+  write_lengths: Int,
+  link_lengths: Int,
+  is_none_lost: Bool,
+  is_all_lost: Bool,
+  is_longer_than_logged: Bool,
+  is_shorter_than_logged: Bool,
+}
 
+fn Coverage.new(samples: Samples, sent_bytes: Positive) -> Coverage {
   Samples { erases, writes, transfers } = samples
+  Coverage {
+    erase_lengths: erases.size,
+    write_lengths: writes.size,
+    link_lengths: transfers.size,
+    is_none_lost: transfers.all((_, tally) => tally.total == 0),
+    is_all_lost: transfers.all((_, tally) => tally.total == tally.count),
+    is_longer_than_logged: transfers.all((bytes, _) => bytes < sent_bytes),
+    is_shorter_than_logged: transfers.all((bytes, _) => bytes > sent_bytes),
+  }
+}
+
+fn Coverage.warnings(self, fit: Fit) -> List<Text> {
   var found = List<Text>()
   if not fit.is_settled { found.push(unsettled) }
-
   for (kind, lengths) in [
-    ("erase", erases.size),
-    ("write", writes.size),
-    ("link", transfers.size),
+    ("erase", @erase_lengths),
+    ("write", @write_lengths),
+    ("link", @link_lengths),
   ] {
     if lengths == 1 {
       found.push("the {kind} lines have one length, so no fixed part was fitted")
     }
   }
 
-  if transfers.all((_, tally) => tally.total == 0) { found.push("no logged chunk was lost") }
-  if transfers.all((_, tally) => tally.total == tally.count) {
-    found.push("every logged chunk was lost")
-  }
-
-  if transfers.all((bytes, _) => bytes < sent_bytes) {
+  if @is_none_lost { found.push("no logged chunk was lost") }
+  if @is_all_lost { found.push("every logged chunk was lost") }
+  if @is_longer_than_logged {
     found.push("the winner is longer than any chunk in the link lines")
-  } else if transfers.all((bytes, _) => bytes > sent_bytes) {
+  } else if @is_shorter_than_logged {
     found.push("the winner is shorter than any chunk in the link lines")
   }
 
   found
+}
+
+// The reasons to doubt a winner.
+fn warnings(samples: Samples, fit: Fit, sent_bytes: Positive) -> List<Text> {
+  claim fit.is_settled or result.has(unsettled)
+
+  Coverage(samples, sent_bytes).warnings(fit)
 }
 
 fn warning_lines(found: [Text]) -> Text {

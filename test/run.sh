@@ -53,6 +53,10 @@ awk '
 # A pipe gives the same report.
 cat log | "$PROGRAM" --devices devices --patch-bytes 1000000 2> err | diff out -
 
+# So do the same lines in another order.
+LC_ALL=C sort -r log > sorted
+"$PROGRAM" --devices devices --patch-bytes 1000000 sorted 2> err | diff out -
+
 # It fails if it can't write its output.
 if [ -c /dev/full ]; then
   code=0

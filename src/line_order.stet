@@ -1,0 +1,92 @@
+// A proof that the order of the log lines doesn't change the report. The same lines give the same
+// tallies, though perhaps in another order, and nothing that's printed depends on that order.
+
+part of report
+
+proof fn same_tally(a: Logs, b: Logs, name: Text, kind: Kind, length: Positive) {
+  require identical(a.devices, b.devices), is_permutation(a.lines, b.lines)
+  claim logs.tally_in(a.samples, name, kind, length) == logs.tally_in(b.samples, name, kind, length)
+
+  permutation_filter(
+    a.lines,
+    b.lines,
+    line => log_rules.belongs_to(line, a.devices, name, kind, length),
+  )
+}
+
+proof fn same_samples(a: Logs, b: Logs, name: Text) {
+  require identical(a.devices, b.devices), is_permutation(a.lines, b.lines)
+  claim (a.samples.get(name) else Samples {}) == (b.samples.get(name) else Samples {})
+
+  prove every kind: Kind, length: Positive {
+    logs.tally_in(a.samples, name, kind, length) == logs.tally_in(b.samples, name, kind, length)
+  } by {
+    same_tally(a, b, name, kind, length)
+  }
+}
+
+proof fn same_counts(a: Logs, b: Logs) {
+  require identical(a.devices, b.devices), is_permutation(a.lines, b.lines)
+  claim a.used == b.used
+  claim every reason: logs.Rejection { a.rejected(reason) == b.rejected(reason) }
+  claim line_counts(a) == line_counts(b)
+}
+
+proof fn same_warnings(a: Samples, b: Samples, fit: Fit, sent_bytes: Positive) {
+  require a == b
+  claim identical(warnings(a, fit, sent_bytes), warnings(b, fit, sent_bytes))
+
+  prove identical(Coverage(a, sent_bytes), Coverage(b, sent_bytes))
+}
+
+proof fn same_tuning(a: Samples, b: Samples, fit: Fit, device: Device, patch_bytes: Positive) {
+  require a == b, fit.model.is_sound()
+  claim if tuning(a, fit, device, patch_bytes) returns x
+      and tuning(b, fit, device, patch_bytes) returns y {
+    x == y
+  }
+
+  prove every sent_bytes: Positive {
+    identical(warnings(a, fit, sent_bytes), warnings(b, fit, sent_bytes))
+  } by {
+    same_warnings(a, b, fit, sent_bytes)
+  }
+}
+
+proof fn same_outcome(a: Logs, b: Logs, name: Text, device: Device, patch_bytes: Positive) {
+  require identical(a.devices, b.devices), is_permutation(a.lines, b.lines)
+  claim if outcome(a.samples, name, device, patch_bytes) returns x
+      and outcome(b.samples, name, device, patch_bytes) returns y {
+    x.text == y.text and x.is_tuned == y.is_tuned
+  }
+
+  same_samples(a, b, name)
+  own_a = a.samples.get(name) else Samples {}
+  own_b = b.samples.get(name) else Samples {}
+  objective.same_objective(own_a, own_b)
+  if Objective(own_a) returns goal and descent.fit(goal) returns fit {
+    same_tuning(own_a, own_b, fit, device, patch_bytes)
+  }
+}
+
+// Two runs that read the same lines, in any order, print the same report.
+pub proof fn order_is_ignored(a: Logs, b: Logs, patch_bytes: Positive) {
+  require identical(a.devices, b.devices), is_permutation(a.lines, b.lines)
+  require every name, device in a.devices {
+    outcome(a.samples, name, device, patch_bytes) returns _
+      and outcome(b.samples, name, device, patch_bytes) returns _
+  }
+
+  claim whole_text(a, patch_bytes) == whole_text(b, patch_bytes)
+
+  same_counts(a, b)
+  listed = a.devices.entry_list()
+  prove every device in listed {
+    outcome(a.samples, device.key, device.value, patch_bytes).text
+      == outcome(b.samples, device.key, device.value, patch_bytes).text
+  } by {
+    same_outcome(a, b, device.key, device.value, patch_bytes)
+  }
+
+  prove sections(a.samples, listed, patch_bytes) == sections(b.samples, listed, patch_bytes)
+}
