@@ -52,7 +52,11 @@ pub spec fn is_tally_of(tally: Tally?, lines: [List<u8>]) -> Bool {
   }
 }
 
-pub fn Logs.new(take devices: Map<Text, Device>) -> Logs { Logs { devices } }
+pub fn Logs.new(take devices: Map<Text, Device>) -> Logs {
+  claim result.lines.size == 0 and identical(result.devices, old devices)
+
+  Logs { devices }
+}
 
 pub fn Logs.rejected(self, reason: Rejection) -> Int { @rejections.get(reason) else 0 }
 

@@ -37,6 +37,8 @@ fn read_devices(file: cli.File) -> Map<Text, Device> {
 fn read_log(edit read: Logs, path: Path?, source: LogLine) {
   var line_number = 0
   io.reader_or_stdin(path).each_line(line => {
+    claim read.lines == old read.lines + [line]  // Each line is added once, as it was read.
+
     line_number += 1
     if read.add_line(line) is some(reason) and read.rejected(reason) == 1 {
       Log.line("chunk-tuner: {source}: line {line_number}: first line rejected as: {reason.label}")
