@@ -63,3 +63,25 @@ test "a time that's too long for a float is infinite" {
   model = model_with(Line { fixed: 0.0, per_unit: 10.0 })
   expect model.update_micros(device, each(100, 200, 400, 450), 200) == F64.infinity()
 }
+
+// The prover can't follow exp, so these two ranges are checked at run time. Neither check may fail.
+test "the most extreme sound models still give a probability and a time" {
+  fixed = each(0.0, 5e-324, 1.0, F64.max_value())
+  line = Line { fixed, per_unit: each(0.0, 5e-324, 1.0, F64.max_value()) }
+  hazard = if line.at(1) == 0.0 { Line { fixed: 0.0, per_unit: 5e-324 } } else { line }
+  model = Model { erase: line, write: line, hazard }
+  radio = Device { ..device, bits_per_second: each(1, Int.max_value()), ack_micros: 0 }
+  bytes = each(1, 1000, Int.max_value())
+  expect model.is_sound()
+  expect 0.0 < model.failure_probability(bytes) < 1.0
+  expect model.update_micros(radio, bytes, each(100, 1000)) > 0.0
+}
+
+// A probability that was clamped by more than its rounding wouldn't agree with the time.
+test "the time allows for as many attempts as the probability implies" (fixed: u8, per_byte: u8) {
+  free = Line { fixed: 0.0, per_unit: 0.0 }
+  hazard = Line { fixed: F64(fixed) / 50.0, per_unit: (F64(per_byte) + 1.0) / 5000.0 }
+  model = Model { erase: free, write: free, hazard }
+  attempts = model.update_micros(device, 200, 200) / 250.0
+  expect (attempts * (1.0 - model.failure_probability(200))).is_near(1.0, 1e-8)
+}
