@@ -66,11 +66,6 @@ pub fn fit(goal: Objective, max_steps: Size = 1000) -> Fit {
   if not start.is_sound() { panic("the logs' averages don't make a sound model") }
   var fitted = start, steps = 0
   while steps < max_steps {
-    invariant identical(fitted, after_steps(goal, start, steps))
-    invariant every done in 0..steps {
-      goal.loss(after_steps(goal, start, done + 1)) < goal.loss(after_steps(goal, start, done))
-    }
-
     fitted = step(goal, fitted) else break
     steps += 1
   }

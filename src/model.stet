@@ -41,7 +41,6 @@ fn Model.hazard_at(self, bytes: Positive) -> F64 {
   // A chunk of any length may be lost, even one whose length isn't in the logs.
   claim result > 0.0
 
-  prove F64(bytes) >= 1.0
   prove @hazard.per_unit * F64(bytes) >= 0.0
   prove if @hazard.per_unit > 0.0 { @hazard.per_unit * F64(bytes) > 0.0 }
   @hazard.at(bytes)

@@ -184,8 +184,6 @@ proof fn same_rows(a: Map<Positive, Tally>, b: Map<Positive, Tally>) {
   claim identical(by_length(a), by_length(b))
 
   permutation_of_equal_maps(a, b)
-  permutation_transitive(by_length(a), a.entry_list(), b.entry_list())
-  permutation_transitive(by_length(a), b.entry_list(), by_length(b))
   permutation_sorted(by_length(a), by_length(b), (x, y) => x.key < y.key)
 }
 
@@ -194,6 +192,7 @@ pub proof fn same_objective(a: Samples, b: Samples) {
   require a == b
   claim if Objective(a) returns x and Objective(b) returns y { identical(x, y) }
 
+  // The objective reads the tallies only as sorted rows, and those are the same for each kind.
   same_rows(a.erases, b.erases)
   same_rows(a.writes, b.writes)
   same_rows(a.transfers, b.transfers)

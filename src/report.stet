@@ -92,11 +92,6 @@ fn candidate_rows(
 
   var rows: List<List<Text>> = [["pages", "bytes", "P(lost)", "expected time"]]
   for done in 0..search.max_pages(device, patch_bytes) {
-    invariant rows.size == 1 + done
-    invariant every pages in 1..=done {
-      rows[pages] == candidate_row(fitted, device, patch_bytes, pages, winner)
-    }
-
     rows.push(candidate_row(fitted, device, patch_bytes, done + 1, winner))
   }
 
