@@ -8,10 +8,12 @@
 ## Rules that must always hold
 1. The chunk I'm told to use is a whole number of flash pages, at least one, and fits my device's receive buffer.
 2. No other allowed size has a lower expected update time than the winner.
-3. A fitted failure probability is never zero and never one.
+3. A fitted failure probability is never zero and never one, and no fitted parameter is negative, infinite or NaN.
 4. No fitting step is kept if it raises the loss on my logs.
-5. A log line with a negative duration or an unknown device is rejected and counted, and never used.
+5. A log line with a negative duration or an unknown device is rejected and counted, and never used. Every good line is used once.
 6. The fitted models are the ones that match my logs best, or I'm told that the fit didn't settle.
+7. The winner, the starred row and the time that I'm shown agree, and come from my device's own lines.
+8. The order of the log lines doesn't change the report.
 
 ## Other rules
 - Of equally fast sizes, the smallest wins.
@@ -20,7 +22,6 @@
 - Lines for chunks that are longer than the receive buffer are still used.
 - A rejected line is counted under one reason. An unknown device comes before a negative duration, and a line that hasn't four fields, or whose duration isn't a 64-bit whole number, is malformed.
 - Rejected lines don't change the exit code. The first for each reason is named on standard error.
-- The order of the log lines doesn't change the report.
 - The link is fitted as if the logs also held half a lost chunk and half a delivered one, so a link that never failed, or never worked, still gets a probability between zero and one.
 - A probability below 0.01% or above 99.99% is printed as `<0.01%` or `>99.99%`.
 - If a model's lines all have one length, its fixed part is 0, and it grows in proportion to the length.
