@@ -56,6 +56,17 @@ test "a whole run" with scenarios {
   })
 }
 
+// From 2560 bytes up, 5000 bytes take two chunks, and this link loses every length as rarely.
+test "of equally fast sizes, the smallest wins" with scenarios {
+  with_tool(() => {
+    write_file("devices", "soil 256 4096 50000 30000\n")
+    clean_link = "soil link 256 ok\nsoil link 4096 ok\n".repeat(50)
+    output = run_command("--devices devices --patch-bytes 5000 flash -", input: clean_link)
+    expect output.stdout.lines().filter(line => line.starts_with("winner"))
+      == ["winner: 2560 bytes (10 pages), expected time 1.287 s"]
+  })
+}
+
 test "logs may come from standard input, and in any order" with scenarios {
   with_tool(() => {
     expected = run_command("{tune} flash link")
