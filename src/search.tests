@@ -1,3 +1,4 @@
+import random
 import ./model { Line }
 
 fn device_with(page_bytes: Positive, buffer_bytes: Positive) -> Device {
@@ -47,4 +48,56 @@ test "the winner is the first of the fastest, among all the sizes that fit" (
   allowed = List.filled_by(device.buffer_bytes, i => i + 1).filter(n => n % page_bytes == 0)
   expect allowed.min_by(n => fitted.update_micros(device, patch_bytes, n))
     == fastest_chunk(fitted, device, patch_bytes)
+}
+
+// The claims and the test above compare rounded times, as the search does, so they can't see
+// rounding pick a winner. The tests below know the answer from whole numbers alone.
+
+fn any_cost(edit rng: random.Rng, most: F64) -> F64 {
+  if rng.chance(0.5) { 0.0 } else { most * (0.001 + rng.float()) }
+}
+
+data Update { fitted: Model, device: Device, patch_bytes: Positive }
+
+// An update over a link that loses every length as often. Any of its other costs may be zero.
+fn any_update(edit rng: random.Rng) -> Update {
+  page_bytes = rng.between(1, 1024)
+  Update {
+    fitted: Model {
+      erase: Line { fixed: any_cost(edit rng, 5000.0), per_unit: any_cost(edit rng, 50_000.0) },
+      write: Line { fixed: any_cost(edit rng, 500.0), per_unit: any_cost(edit rng, 10.0) },
+      hazard: Line { fixed: 0.001 + any_cost(edit rng, 2.0), per_unit: 0.0 },
+    },
+    device: Device {
+      page_bytes,
+      buffer_bytes: rng.between(page_bytes, 64 * page_bytes),
+      bits_per_second: rng.between(300, 2_000_000),
+      ack_micros: if rng.chance(0.5) { 0 } else { rng.between(1, 200_000) },
+    },
+    patch_bytes: rng.between(1, 256 * page_bytes),
+  }
+}
+
+// The smallest size that sends the patch in as few chunks as `chunk_bytes` does.
+fn smallest_like(chunk_bytes: Positive, device: Device, patch_bytes: Positive) -> Int {
+  chunks = patch_bytes.ceil_div(chunk_bytes)
+  patch_bytes.ceil_div(chunks).round_up(device.page_bytes)
+}
+
+test "if length doesn't affect losses, only the number of chunks decides" (seed: u32) {
+  var rng = random.new(seed)
+  Update { fitted, device, patch_bytes } = any_update(edit rng)
+  is_chunk_free = device.ack_micros == 0 and fitted.erase.fixed + fitted.write.fixed == 0.0
+  largest = device.buffer_bytes / device.page_bytes * device.page_bytes
+  expect fastest_chunk(fitted, device, patch_bytes)
+    == if is_chunk_free { device.page_bytes } else { smallest_like(largest, device, patch_bytes) }
+}
+
+// A fit can leave a hazard of 1e-23 per byte where the logs show none, so this goes down that far.
+test "on any link, a larger size only wins if it saves a chunk" (seed: u32) {
+  var rng = random.new(seed)
+  var update = any_update(edit rng)
+  update.fitted.hazard.per_unit = (10.0).pow(-25.0 * rng.float())
+  winner = fastest_chunk(update.fitted, update.device, update.patch_bytes)
+  expect winner == smallest_like(winner, update.device, update.patch_bytes)
 }
