@@ -34,7 +34,6 @@ pub fn Model.is_sound(self) -> Bool {
     and (@hazard.fixed > 0.0 or @hazard.per_unit > 0.0)
 }
 
-// Both the failure probability and the expected time come from this.
 fn Model.hazard_at(self, bytes: Positive) -> F64 {
   proved require @is_sound()
 
@@ -62,19 +61,21 @@ pub fn Model.failure_probability(self, bytes: Positive) -> Probability {
   probability_of(@hazard_at(bytes))
 }
 
-// A chunk is sent until it arrives, and is then erased and written once.
-fn Model.chunk_micros(self, device: Device, bytes: Positive) -> F64 {
-  proved require @is_sound()
-
-  air_micros = F64(bytes) * 8e6 / F64(device.bits_per_second)
-
-  // This equals 1 / (1 - failure_probability), and stays accurate when that is close to 1.
-  attempts = @hazard_at(bytes).exp()
-  flash_micros = @erase.at(device.pages_for(bytes)) + @write.at(bytes)
-  attempts * (air_micros + F64(device.ack_micros)) + flash_micros
+// The time to send this many bytes once, in this many chunks.
+fn radio_micros(device: Device, bytes: Int, chunks: Int) -> F64 {
+  F64(bytes) * 8e6 / F64(device.bits_per_second) + F64(chunks) * F64(device.ack_micros)
 }
 
-// The expected time to send a whole patch. Its last chunk holds only what's left.
+// The time spent resending a chunk because of its length, if the hazard had no fixed part.
+fn Model.length_penalty(self, device: Device, bytes: Int) -> F64 {
+  (@hazard.per_unit * F64(bytes)).expm1() * radio_micros(device, bytes, 1)
+}
+
+// The expected time to send a whole patch. Its last chunk holds only what's left. A chunk is sent
+// until it arrives, which takes exp(hazard) attempts, and is then erased and written once.
+//
+// All but the length penalty is worked out from the patch's totals. Adding it up by chunks would
+// round differently for each size, and that would decide between sizes that are equally fast.
 pub fn Model.update_micros(
   self,
   device: Device,
@@ -83,9 +84,30 @@ pub fn Model.update_micros(
 ) -> ExpectedMicros {
   proved require @is_sound()
 
-  if patch_bytes <= chunk_bytes { return @chunk_micros(device, patch_bytes) }
+  longest = min(chunk_bytes, patch_bytes)
+  full_chunks = patch_bytes / longest
+  rest = patch_bytes % longest
+  chunks = patch_bytes.ceil_div(longest)
+  pages = full_chunks * device.pages_for(longest) + rest.ceil_div(device.page_bytes)
 
-  full_chunks = F64(patch_bytes / chunk_bytes) * @chunk_micros(device, chunk_bytes)
-  rest = patch_bytes % chunk_bytes
-  if rest == 0 { full_chunks } else { full_chunks + @chunk_micros(device, rest) }
+  penalty = F64(full_chunks) * @length_penalty(device, longest) + @length_penalty(device, rest)
+  sending = @hazard.fixed.exp() * (radio_micros(device, patch_bytes, chunks) + penalty)
+  erasing = F64(chunks) * @erase.fixed + F64(pages) * @erase.per_unit
+  writing = F64(chunks) * @write.fixed + F64(patch_bytes) * @write.per_unit
+  sending + erasing + writing
+}
+
+// Every size that holds the whole patch takes the same time.
+pub proof fn one_chunk(
+  fitted: Model,
+  device: Device,
+  patch_bytes: Positive,
+  a: Positive,
+  b: Positive,
+) {
+  require fitted.is_sound(), a >= patch_bytes, b >= patch_bytes
+  claim identical(
+    fitted.update_micros(device, patch_bytes, a),
+    fitted.update_micros(device, patch_bytes, b),
+  )
 }

@@ -56,5 +56,22 @@ pub fn fastest_chunk(fitted: Model, device: Device, patch_bytes: Positive) -> Po
     }
   }
 
+  // The sizes that weren't tried send the same single chunk as the last one that was.
+  spec last = max_pages(device, patch_bytes)
+  prove every pages in last + 1..=device.buffer_bytes / device.page_bytes {
+    identical(
+      fitted.update_micros(device, patch_bytes, pages * device.page_bytes),
+      fitted.update_micros(device, patch_bytes, last * device.page_bytes),
+    )
+  } by {
+    model.one_chunk(
+      fitted,
+      device,
+      patch_bytes,
+      pages * device.page_bytes,
+      last * device.page_bytes,
+    )
+  }
+
   best
 }
