@@ -43,6 +43,7 @@ pub fn fastest_chunk(fitted: Model, device: Device, patch_bytes: Positive) -> Po
       best_micros <= fitted.update_micros(device, patch_bytes, pages * device.page_bytes)
     }
 
+    // Only a faster size replaces the best, so every smaller one is slower.
     invariant best / device.page_bytes <= done
     invariant every pages in 1..best / device.page_bytes {
       best_micros < fitted.update_micros(device, patch_bytes, pages * device.page_bytes)
