@@ -1,14 +1,9 @@
 # Notes
 
 ## Open questions
-- **Is "a device" one unit, or a kind of hardware?** Here it's a name in the device list, and each name gets its own fit and its own chunk size. Units that should share a fit log under one name.
-- **What does a lost chunk cost?** Here it costs its whole time on the air and the wait for the acknowledgement. The flash is erased and written once, after the chunk has arrived whole in the receive buffer. A device that erases again for each attempt would want smaller chunks than this tool picks.
-- **Where does the radio's speed come from?** The spec's logs hold link errors but no link timings, so the bit rate and the acknowledgement time are given in the device list and aren't fitted.
 - **Should one wild line be able to change the winner?** Here every well-formed line is used, with no warning. Adding `soil link 409600 ok`, which is 100 times the buffer, to the example's log moves the winner from 1536 bytes to 4096. So does `soil erase 512 4294967295`, which is -1 printed as unsigned. The tool could reject lengths above the buffer and durations above a limit, or warn of them.
 - **How many link lines does a length need before it counts?** Here one is enough. With 500 attempts at 4096 bytes, 200 of them lost, and the example's flash, the winner is 2048, with two warnings. Add one lost chunk of 320 bytes, such as a patch's last, and it's 4096, with none. The tool could warn whenever a few lines decide the slope.
-- **Should a log that's named twice count twice?** Here it does, even through a link, and its lines get twice the weight. The tool could skip or refuse the repeat.
-- **Is a last line with no line ending complete?** Here it's used, so a log that was cut off inside a duration adds a time that's too short. Rejecting it would lose a good line from some other logs.
-- **Should logs with odd line endings or marks be read?** Here a lone CR doesn't end a line, so a log that has only those and starts with a comment is skipped whole, and isn't counted. A byte-order mark is only dropped at the start of an input, so after `cat a.log b.log`, one in b.log gets its first line rejected.
+- **Should logs with odd line endings be read?** Here a lone CR doesn't end a line, so a log that has only those and starts with a comment is skipped whole, and isn't counted.
 
 ## Rules that must always hold
 1. The chunk I'm told to use is a whole number of flash pages, at least one, and fits my device's receive buffer.
@@ -21,6 +16,12 @@
 8. The order of the log lines doesn't change the report.
 
 ## Other rules
+- A device is a name in the device list, and each name gets its own fit and its own chunk size. Units that should share a fit log under one name.
+- A lost chunk costs its time on the air and the wait for the acknowledgement, but no second erase or write.
+- The bit rate and the acknowledgement time are given in the device list, and aren't fitted.
+- A log that's named twice counts twice, even through a link.
+- A last line with no ending is used.
+- A byte-order mark is dropped only at the start of an input. So after `cat a.log b.log`, one in b.log gets its first line rejected.
 - Of equally fast sizes, the smallest wins. So a larger size only wins if it sends the patch in fewer chunks.
 - The candidates stop at the first size that holds the whole patch, since larger ones take the same time. That row's P(lost) is for the patch's own length.
 - An erase of part of a page counts as a whole page, in the logs and in a patch's last chunk.

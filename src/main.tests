@@ -76,6 +76,25 @@ test "logs may come from standard input, and in any order" with scenarios {
   })
 }
 
+test "a log that's named twice counts twice, and a last line needs no ending" with scenarios {
+  with_tool(() => {
+    twice = flash_lines.repeat(2).trim_end()
+    expect run_command("{tune} flash flash link") == run_command("{tune} - link", input: twice)
+    expect run_command("{tune} flash flash link").stdout.starts_with("log lines: 1008 used, 0 ")
+  })
+}
+
+test "a byte-order mark is dropped only at the start of an input" with scenarios {
+  with_tool(() => {
+    marked = "\u{feff}{flash_lines}"
+    write_file("marked", marked)
+    expect run_command("{tune} link marked -", input: marked)
+      == run_command("{tune} link flash flash")
+    expect run_command("{tune} link -", input: marked + marked).stderr
+      == "chunk-tuner: -: line 5: first line rejected as: unknown device\n"
+  })
+}
+
 test "rejected lines are counted, and change nothing else" with scenarios {
   with_tool(() => {
     write_file("bad", "# bad\nsoil erase 256 -9\nsea link 256 lost\nsoil write 512 -1\nsoil\n")
