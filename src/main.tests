@@ -260,3 +260,22 @@ test "a listed device that the logs never name isn't given another's lines" with
         + "not tuned: the logs have no usable erase line for it\n"
   })
 }
+
+const example_log: Str = embed "../examples/field.log"
+const example_device = "soil 512 4096 50000 120000\n"
+
+// Tunes a 200000-byte patch from one log, by default for the example's device.
+fn run_on(log: Str, listed: Str = example_device) -> CommandResult {
+  write_file("devices", listed)
+  write_file("field.log", log)
+  run_command("--devices devices --patch-bytes 200000 field.log")
+}
+
+test "an impossible line doesn't change the example's winner" with scenarios {
+  line = each("soil link 409600 ok", "soil erase 512 4294967295")
+  with_tool(() => {
+    output = run_on(example_log + line)
+    expect output.stdout.ends_with("\nwinner: 1536 bytes (3 pages), expected time 82.844 s\n")
+    expect output.stderr.ends_with("field.log: line 156: first line rejected as: out of range\n")
+  })
+}
