@@ -198,6 +198,15 @@ pub fn Logs.add_line(edit self, line: [u8]) -> Rejection? {
       and (parsed_int(words[3]) else 0) >= 0
   }
 
+  // Nor is it used if its device couldn't have logged it.
+  claim if result is none and not log_rules.is_skipped(line) {
+    line.word_list() is [name_word, _, length, value]
+      and name_word.utf8() is some(name)
+      and @devices.get(name) is some(device)
+      and (parsed_int(length) else 0) <= device.buffer_bytes
+      and (parsed_int(value) else 0) < 1 << 31
+  }
+
   // Every good line is used, and no other line touches the fit's data.
   claim @used == old @used + Int(log_rules.is_used(line, @devices))
   claim log_rules.is_used(line, @devices) or identical(@samples, old @samples)
