@@ -1,7 +1,6 @@
 # Notes
 
 ## Open questions
-- **Should one wild line be able to change the winner?** Here every well-formed line is used, with no warning. Adding `soil link 409600 ok`, which is 100 times the buffer, to the example's log moves the winner from 1536 bytes to 4096. So does `soil erase 512 4294967295`, which is -1 printed as unsigned. The tool could reject lengths above the buffer and durations above a limit, or warn of them.
 - **How many link lines does a length need before it counts?** Here one is enough. With 500 attempts at 4096 bytes, 200 of them lost, and the example's flash, the winner is 2048, with two warnings. Add one lost chunk of 320 bytes, such as a patch's last, and it's 4096, with none. The tool could warn whenever a few lines decide the slope.
 - **Should logs with odd line endings be read?** Here a lone CR doesn't end a line, so a log that has only those and starts with a comment is skipped whole, and isn't counted.
 
@@ -13,7 +12,8 @@
 5. A log line with a negative duration or an unknown device is rejected and counted, and never used. Every good line is used once.
 6. The fitted models are the ones that match my logs best, or I'm told that the fit didn't settle.
 7. The winner, the starred row and the time that I'm shown agree, and come from my device's own lines.
-8. The order of the log lines doesn't change the report.
+8. A line that's out of range is counted once, and changes nothing in the report but the counts.
+9. The order of the log lines doesn't change the report.
 
 ## Other rules
 - A device is a name in the device list, and each name gets its own fit and its own chunk size. Units that should share a fit log under one name.
@@ -25,8 +25,7 @@
 - Of equally fast sizes, the smallest wins. So a larger size only wins if it sends the patch in fewer chunks.
 - The candidates stop at the first size that holds the whole patch, since larger ones take the same time. That row's P(lost) is for the patch's own length.
 - An erase of part of a page counts as a whole page, in the logs and in a patch's last chunk.
-- Lines for chunks that are longer than the receive buffer are still used.
-- A rejected line is counted under one reason. An unknown device comes before a negative duration, and a line that hasn't four fields, or whose duration isn't a 64-bit whole number, is malformed.
+- A rejected line is counted under one reason. An unknown device comes before a negative duration, and a line that hasn't four fields, or whose duration isn't a 64-bit whole number, is malformed. Out of range comes last, so a line only gets that reason if it has no other.
 - Rejected lines don't change the exit code. The first for each reason is named on standard error.
 - The link is fitted as if the logs also held half a lost chunk and half a delivered one, so a link that never failed, or never worked, still gets a probability between zero and one.
 - A probability below 0.01% or above 99.99% is printed as `<0.01%` or `>99.99%`.

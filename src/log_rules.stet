@@ -22,7 +22,7 @@ pub spec fn rejection(line: [u8], known: Map<Text, Device>) -> Rejection? {
   if is_skipped(line) { return none }
   if not is_utf8(line) { return :malformed }
   [name, kind, length, value] = line.word_list() else return :malformed
-  if device_named(name, known) is none { return :unknown_device }
+  device = device_named(name, known) else return :unknown_device
   if kind == "erase" or kind == "write" {
     micros = whole_number(value) else return :malformed
     if micros < 0 { return :negative_duration }
@@ -30,7 +30,10 @@ pub spec fn rejection(line: [u8], known: Map<Text, Device>) -> Rejection? {
     return :malformed
   }
 
-  if whole_number(length) is some(bytes) and bytes >= 1 { none } else { :malformed }
+  bytes = whole_number(length) else return :malformed
+  if bytes < 1 { return :malformed }
+  if bytes > device.buffer_bytes { return :out_of_range }
+  if whole_number(value) is some(micros) and micros >= 1 << 31 { :out_of_range } else { none }
 }
 
 pub spec fn is_used(line: [u8], known: Map<Text, Device>) -> Bool {

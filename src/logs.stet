@@ -8,6 +8,7 @@ pub table Rejection | label: LogLine {
   negative_duration | "negative duration"
   unknown_device    | "unknown device"
   malformed         | "malformed"
+  out_of_range      | "out of range"
 }
 
 // The lines of one kind at one length. `total` adds up their microseconds, or for the link, counts
@@ -92,6 +93,16 @@ fn parse_event(kind: Str, value: Str) -> Event {
   }
 }
 
+// A longer duration is most likely a negative one, printed as an unsigned 32-bit number.
+const max_micros = 2_147_483_647
+
+fn Entry.is_in_range(self) -> Bool {
+  @bytes <= @device.buffer_bytes and match @event {
+    :erase(micros) | :write(micros) => micros <= max_micros
+    :delivered | :lost => true
+  }
+}
+
 fn parse_entry(line: Str, known: Map<Text, Device>) -> Entry {
   from line
   proved require not log_rules.is_skipped(line)
@@ -112,7 +123,9 @@ fn parse_entry(line: Str, known: Map<Text, Device>) -> Entry {
   event = parse_event(kind, value)
   number = length.to_int() else fail Rejection.malformed
   bytes = Positive.of(number) else fail Rejection.malformed
-  Entry { name, device, bytes, event }
+  entry = Entry { name, device, bytes, event }
+  if not entry.is_in_range() { fail Rejection.out_of_range }
+  entry
 }
 
 fn record(edit tallies: Map<Positive, Tally>, length: Positive, amount: Int) {

@@ -45,6 +45,17 @@ table BadLine     | line: Str                             | reason: Rejection {
   fraction        | "soil write 256 1.5"                  | :malformed
   too_large       | "soil write 256 99999999999999999999" | :malformed
   other_outcome   | "soil link 256 maybe"                 | :malformed
+  long_erase      | "soil erase 4097 1"                   | :out_of_range
+  long_write      | "soil write 4097 1"                   | :out_of_range
+  long_delivered  | "soil link 4097 ok"                   | :out_of_range
+  long_lost       | "soil link 4097 lost"                 | :out_of_range
+  slow_erase      | "soil erase 256 2147483648"           | :out_of_range
+  slow_write      | "soil write 256 9223372036854775807"  | :out_of_range
+  long_and_slow   | "soil write 4097 2147483648"          | :out_of_range
+  long_negative   | "soil erase 4097 -1"                  | :negative_duration
+  long_stranger   | "sea link 4097 ok"                    | :unknown_device
+  long_outcome    | "soil link 4097 maybe"                | :malformed
+  slow_and_empty  | "soil write 0 2147483648"             | :malformed
 }
 
 test "a bad line is counted once, under its reason, and changes nothing else" {
@@ -64,7 +75,15 @@ test "a line that isn't UTF-8 is malformed" {
 }
 
 test "the longest durations add up exactly" {
-  line = "soil write 1 {Int.max_value()}"
+  line = "soil write 1 2147483647"
   tally = logs_of([line, line]).samples.get("soil")?.writes.get(1)
-  expect tally == Tally { count: 2, total: i128(Int.max_value()) * 2 }
+  expect tally == Tally { count: 2, total: 4_294_967_294 }
+}
+
+test "a length is compared in bytes with its own device's buffer" {
+  var logs = Logs(devices.parse("soil 256 1100 50000 0\nair 256 4096 50000 0"))
+  (kind, value) = each(("erase", "1"), ("write", "1"), ("link", "ok"))
+  expect logs.add_line("soil {kind} 1100 {value}") is none
+  expect logs.add_line("soil {kind} 1101 {value}") == :out_of_range
+  expect logs.add_line("air {kind} 1101 {value}") is none
 }

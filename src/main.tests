@@ -38,7 +38,7 @@ test "a whole run" with scenarios {
     output = run_command("{tune} flash link")
     expect output.exit_code == 0 and output.stderr == ""
     expect output.stdout.lines().filter(line => not line.starts_with("fit:")).join("\n") == """
-      log lines: 1004 used, 0 rejected (0 negative duration, 0 unknown device, 0 malformed)
+      log lines: 1004 used, 0 rejected (0 negative duration, 0 unknown device, 0 malformed, 0 out of range)
 
       device soil: 256-byte pages, 1100-byte buffer
       erase: 1000 us + 20000 us per page
@@ -97,16 +97,29 @@ test "a byte-order mark is dropped only at the start of an input" with scenarios
 
 test "rejected lines are counted, and change nothing else" with scenarios {
   with_tool(() => {
-    write_file("bad", "# bad\nsoil erase 256 -9\nsea link 256 lost\nsoil write 512 -1\nsoil\n")
+    write_file(
+      "bad",
+      """
+        # bad
+        soil erase 256 -9
+        sea link 256 lost
+        soil write 512 -1
+        soil
+        soil link 1101 lost
+        soil erase 256 2147483648
+        """,
+    )
     output = run_command("{tune} flash bad link")
     expect output.exit_code == 0
     expect output.stdout.lines()[0]
-      == "log lines: 1004 used, 4 rejected (2 negative duration, 1 unknown device, 1 malformed)"
+      == "log lines: 1004 used, 6 rejected "
+        + "(2 negative duration, 1 unknown device, 1 malformed, 2 out of range)"
     expect after_counts(output) == after_counts(run_command("{tune} flash link"))
     expect output.stderr == """
       chunk-tuner: bad: line 2: first line rejected as: negative duration
       chunk-tuner: bad: line 3: first line rejected as: unknown device
       chunk-tuner: bad: line 5: first line rejected as: malformed
+      chunk-tuner: bad: line 6: first line rejected as: out of range
 
       """
   })
@@ -143,7 +156,8 @@ test "input that can't be used stops the run before it prints" with scenarios {
   })
 }
 
-data Record { length: Positive, micros: devices.Micros, is_lost: Bool }
+type UsableMicros = Int where 0 <= it <= 2_147_483_647
+data Record { length: Positive, micros: UsableMicros, is_lost: Bool }
 
 test "any usable logs settle on a winner" (first: Record, others: List<Record>) with scenarios {
   var input = ""
@@ -154,6 +168,7 @@ test "any usable logs settle on a winner" (first: Record, others: List<Record>) 
   }
 
   with_tool(() => {
+    write_file("devices", "soil 256 {Int.max_value()} 50000 30000\n")
     output = run_command(tune, input: input)
     expect output.exit_code == 0 and output.stdout.contains("\nwinner: ")
     expect not output.stdout.contains("nan") and not output.stdout.contains("steps ran out")
@@ -162,8 +177,8 @@ test "any usable logs settle on a winner" (first: Record, others: List<Record>) 
 
 // The names are alike and the hardware isn't, so that a mix-up shows.
 const fleet: [Str] = [
-  "soil 256 1100 50000 30000",
-  "Soil 100 900 9600 5000",
+  "soil 256 1900 50000 30000",
+  "Soil 100 1800 9600 5000",
   "soil2 512 4096 250000 90000",
 ]
 
@@ -187,6 +202,8 @@ const bad_lines: [Str] = [
   "SOIL link 150 lost",
   "soil3 write 150 9",
   "soil2 link 150",
+  "Soil link 1801 lost",
+  "soil2 erase 150 4294967295",
 ]
 
 fn numbers_in(line: Str) -> List<F64> {
@@ -225,8 +242,8 @@ test "each device in a mixed log gets the winner that its own lines give" (seed:
     output = run_command(tune, input: mixed.join("\n"))
     expect output.exit_code == 0
     expect output.stdout
-      == "log lines: {mixed.size - 5} used, 5 rejected "
-        + "(2 negative duration, 2 unknown device, 1 malformed)\n{sections}"
+      == "log lines: {mixed.size - 7} used, 7 rejected "
+        + "(2 negative duration, 2 unknown device, 1 malformed, 2 out of range)\n{sections}"
   })
 }
 
@@ -277,5 +294,96 @@ test "an impossible line doesn't change the example's winner" with scenarios {
     output = run_on(example_log + line)
     expect output.stdout.ends_with("\nwinner: 1536 bytes (3 pages), expected time 82.844 s\n")
     expect output.stderr.ends_with("field.log: line 156: first line rejected as: out of range\n")
+  })
+}
+
+const short_flash = """
+  soil erase 512 22000
+  soil erase 512 24000
+  soil erase 2048 86000
+  soil write 512 3000
+  soil write 512 3200
+  soil write 2048 11000
+
+  """
+
+fn attempts(bytes: Int, delivered: Size, lost: Size) -> Text {
+  "soil link {bytes} ok\n".repeat(delivered) + "soil link {bytes} lost\n".repeat(lost)
+}
+
+fn short_log() -> Text { short_flash + attempts(512, 24, 6) + attempts(4096, 12, 18) }
+
+const short_report = """
+
+  device soil: 512-byte pages, 4096-byte buffer
+  fit:   7 steps, loss 2.11605 -> 1.47
+  erase: 2000 us + 21000 us per page
+  write: 466.667 us + 5.14323 us per byte
+  link:  P(lost) = 1 - exp(-(0.131754 + 0.000190539 per byte))
+
+  pages  bytes  P(lost)  expected time
+      1    512   20.49%      109.457 s
+      2   1024   27.88%       86.678 s
+      3   1536   34.59%       82.459 s  *
+      4   2048   40.67%       83.162 s
+      5   2560   46.18%       86.396 s
+      6   3072   51.18%       91.034 s
+      7   3584   55.72%       96.657 s
+      8   4096   59.84%      103.467 s
+
+  winner: 1536 bytes (3 pages), expected time 82.459 s
+
+  """
+
+test "lines that are out of range are counted, and the first is named" with scenarios {
+  with_tool(() => {
+    expect run_on(short_log() + "soil link 409600 ok\nsoil erase 512 4294967295\n")
+      == CommandResult {
+        stdout: "log lines: 66 used, 2 rejected "
+          + "(0 negative duration, 0 unknown device, 0 malformed, 2 out of range)\n{short_report}",
+        stderr: "chunk-tuner: field.log: line 67: first line rejected as: out of range\n",
+      }
+  })
+}
+
+test "a line that fills the buffer is used, and every other reason comes before the range"
+    with scenarios {
+  with_tool(() => {
+    output = run_on(
+      short_log() + """
+        soil erase 4096 170000
+        soil erase 4097 170000
+        soil write 4096 21500
+        soil write 4097 21500
+        soil link 4097 lost
+        soil write 512 2147483648
+        soil erase 9999 -1
+        mud link 9999 ok
+        soil link 9999 maybe
+        soil write 512 9223372036854775808
+        """
+    )
+
+    expect output.exit_code == 0
+    expect output.stdout.starts_with(
+      "log lines: 68 used, 8 rejected "
+        + "(1 negative duration, 1 unknown device, 2 malformed, 4 out of range)\n"
+    )
+    expect output.stdout.contains("\nwrite: 474.242 us + 5.13435 us per byte\n")
+    expect output.stdout.ends_with("\nwinner: 1536 bytes (3 pages), expected time 82.458 s\n")
+  })
+}
+
+test "a device whose link lines are all out of range isn't tuned" with scenarios {
+  with_tool(() => {
+    output = run_on(short_flash + attempts(8192, 1, 1))
+    expect output.exit_code == 1
+    expect output.stdout == """
+      log lines: 6 used, 2 rejected (0 negative duration, 0 unknown device, 0 malformed, 2 out of range)
+
+      device soil: 512-byte pages, 4096-byte buffer
+      not tuned: the logs have no usable link line for it
+
+      """
   })
 }

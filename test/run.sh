@@ -20,7 +20,7 @@ awk 'BEGIN {
 }' > log
 
 "$PROGRAM" --devices devices --patch-bytes 1000000 log > out 2> err
-grep -qxF 'log lines: 1000000 used, 2 rejected (1 negative duration, 1 unknown device, 0 malformed)' out
+grep -qxF 'log lines: 1000000 used, 2 rejected (1 negative duration, 1 unknown device, 0 malformed, 0 out of range)' out
 
 awk '
   function check(name, found, truth, tolerance) {
