@@ -387,3 +387,26 @@ test "a device whose link lines are all out of range isn't tuned" with scenarios
       """
   })
 }
+
+test "a log with lone CRs is read beside a good one" with scenarios {
+  with_tool(() => {
+    write_file("console", example_log.replace("\n", "\r"))
+    twice = run_on(example_log + example_log)
+    expect run_command(
+      "--devices devices --patch-bytes 200000 console -",
+      input: example_log,
+    ).stdout == twice.stdout
+  })
+}
+
+test "lone CRs end lines in the device list too, and count for line numbers" with scenarios {
+  with_tool(() => {
+    log = "# from the console\r\n# unit 7\rsoil write 512 -4\r" + short_log().replace("\n", "\r")
+    expect run_on(log, "# name page buffer rate ack\rsoil 512 4096 50000 120000\r")
+      == CommandResult {
+        stdout: "log lines: 66 used, 1 rejected "
+          + "(1 negative duration, 0 unknown device, 0 malformed, 0 out of range)\n{short_report}",
+        stderr: "chunk-tuner: field.log: line 3: first line rejected as: negative duration\n",
+      }
+  })
+}
