@@ -410,3 +410,32 @@ test "lone CRs end lines in the device list too, and count for line numbers" wit
       }
   })
 }
+
+// Ends each line with LF, CR LF or CR, and the last perhaps with nothing.
+fn with_any_endings(edit rng: random.Rng, lines: [Text]) -> Text {
+  var text = ""
+  for index, line in lines {
+    var endings: List<Text> = ["\r\n", "\r"]
+    if not (line.is_empty() and text.ends_with("\r")) { endings.push("\n") }  // Or it's one CR LF.
+    if index == lines.size - 1 { endings.push("") }
+    text.add(line + endings[rng.below(endings.size)])
+  }
+
+  text
+}
+
+test "the report and its messages are the same whichever way the lines end" (seed: u32)
+    with scenarios {
+  var rng = random.new(seed)
+  skipped: List<Text> = ["", "", " ", "# a comment"]
+  var listed = skipped + fleet.map(line => "{line}")
+  var lines = skipped + bad_lines.map(line => "{line}")
+  for device in fleet { lines.append(noisy_lines(edit rng, device.cut(' ').0)) }
+  if rng.chance(0.2) { listed.push("a mistake") }
+  rng.shuffle(edit listed)
+  rng.shuffle(edit lines)
+  with_tool(() => {
+    expected = run_on(lines.join("\n"), listed.join("\n"))
+    expect run_on(with_any_endings(edit rng, lines), with_any_endings(edit rng, listed)) == expected
+  })
+}
