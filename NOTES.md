@@ -2,14 +2,13 @@
 
 ## Open questions
 - **How many link lines does a length need before it counts?** Here one is enough. With 500 attempts at 4096 bytes, 200 of them lost, and the example's flash, the winner is 2048, with two warnings. Add one lost chunk of 320 bytes, such as a patch's last, and it's 4096, with none. The tool could warn whenever a few lines decide the slope.
-- **Should logs with odd line endings be read?** Here a lone CR doesn't end a line, so a log that has only those and starts with a comment is skipped whole, and isn't counted.
 
 ## Rules that must always hold
 1. The chunk I'm told to use is a whole number of flash pages, at least one, and fits my device's receive buffer.
 2. No other allowed size has a lower expected update time than the winner.
 3. A fitted failure probability is never zero and never one, and no fitted parameter is negative, infinite or NaN.
 4. No fitting step is kept if it raises the loss on my logs.
-5. A log line with a negative duration or an unknown device is rejected and counted, and never used. Every good line is used once.
+5. A log line with a negative duration or an unknown device is rejected and counted, and never used. Every good line is used once, whichever way the lines end.
 6. The fitted models are the ones that match my logs best, or I'm told that the fit didn't settle.
 7. The winner, the starred row and the time that I'm shown agree, and come from my device's own lines.
 8. A line that's out of range is counted once, and changes nothing in the report but the counts.

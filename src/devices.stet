@@ -1,5 +1,7 @@
 // The device list: the facts about each kind of device that its logs don't hold.
 
+import ./line_endings
+
 pub type Positive = Int where it >= 1
 pub type Micros = Int where it >= 0
 
@@ -49,7 +51,7 @@ fn add_line(edit devices: Map<Text, Device>, line: Str) {
 // Returns the devices by name, in the order that they're listed.
 pub fn parse(text: Str) -> Map<Text, Device> {
   var devices = Map<Text, Device>()
-  for index, line in text.trim_prefix("\u{feff}").lines() {
+  for index, line in line_endings.to_lf(text).trim_prefix("\u{feff}").lines() {
     if is_ignored(line) { continue }
     add_line(edit devices, line) catch problem {
       fail InvalidLine { line_number: index + 1, problem }

@@ -3,6 +3,7 @@
 import cli
 import io
 import ./devices { Device, Positive }
+import ./line_endings
 import ./logs { Logs }
 import ./report
 
@@ -36,7 +37,7 @@ fn read_devices(file: cli.File) -> Map<Text, Device> {
 // Names only the first line that's rejected for each reason, since there may be millions.
 fn read_log(edit read: Logs, path: Path?, source: LogLine) {
   var line_number = 0
-  io.reader_or_stdin(path).each_line(line => {
+  line_endings.each_line(io.reader_or_stdin(path), line => {
     claim read.lines == old read.lines + [line]  // Each line is added once, as it was read.
 
     line_number += 1

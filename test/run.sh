@@ -53,6 +53,14 @@ awk '
 # A pipe gives the same report.
 cat log | "$PROGRAM" --devices devices --patch-bytes 1000000 2> err | diff out -
 
+# So do the other line endings, which fall across the reader's pieces in a log of this size.
+tr '\n' '\r' < log > lone_cr
+awk '{ printf "%s\r\n", $0 }' log > cr_lf
+for endings in lone_cr cr_lf; do
+  "$PROGRAM" --devices devices --patch-bytes 1000000 $endings 2> err | diff out -
+  grep -qF 'line 1000002: first line rejected as: unknown device' err
+done
+
 # So do the same lines in another order.
 LC_ALL=C sort -r log > sorted
 "$PROGRAM" --devices devices --patch-bytes 1000000 sorted 2> err | diff out -
