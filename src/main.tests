@@ -439,3 +439,30 @@ test "the report and its messages are the same whichever way the lines end" (see
     expect run_on(with_any_endings(edit rng, lines), with_any_endings(edit rng, listed)) == expected
   })
 }
+
+fn warnings_in(output: CommandResult) -> List<Text> {
+  output.stdout.lines().filter_map(line => "{try line.strip_prefix("warning: ")}")
+}
+
+test "a stall is used, with a warning" with scenarios {
+  with_tool(() => {
+    output = run_on(example_log + "soil erase 512 30000000\n")
+    expect output.exit_code == 0 and output.stdout.contains("\nwinner: 4096 bytes ")
+    expect warnings_in(output)
+      == ["one erase took 30000000 us, over 10 times the others of its length"]
+  })
+}
+
+test "only the longest stall is named, and exactly 10 times isn't one" with scenarios {
+  with_tool(() => {
+    output = run_on(
+      short_log() + "soil erase 500 30000000\nsoil erase 2048 900000\nsoil write 512 31000\n"
+    )
+    expect output.exit_code == 0
+    expect output.stdout.ends_with("""
+      winner: 4096 bytes (8 pages), expected time 398.810 s
+      warning: one erase took 30000000 us, over 10 times the others of its length
+
+      """)
+  })
+}
