@@ -440,15 +440,15 @@ test "the report and its messages are the same whichever way the lines end" (see
   })
 }
 
-fn warnings_in(output: CommandResult) -> List<Text> {
-  output.stdout.lines().filter_map(line => "{try line.strip_prefix("warning: ")}")
+fn warnings_in(printed: Str) -> List<Text> {
+  printed.lines().filter_map(line => "{try line.strip_prefix("warning: ")}")
 }
 
 test "a stall is used, with a warning" with scenarios {
   with_tool(() => {
     output = run_on(example_log + "soil erase 512 30000000\n")
     expect output.exit_code == 0 and output.stdout.contains("\nwinner: 4096 bytes ")
-    expect warnings_in(output)
+    expect warnings_in(output.stdout)
       == ["one erase took 30000000 us, over 10 times the others of its length"]
   })
 }
@@ -464,5 +464,53 @@ test "only the longest stall is named, and exactly 10 times isn't one" with scen
       warning: one erase took 30000000 us, over 10 times the others of its length
 
       """)
+  })
+}
+
+data Timing { name: Text, kind: Text, bytes: Int, micros: Int }
+
+// The stall rule as README.md words it, a line at a time, for a device with 512-byte pages.
+fn plain_stall_warning(timings: [Timing], name: Str, kind: Str) -> Text? {
+  unit = if kind == "erase" { 512 } else { 1 }
+  own = timings.filter(timing => timing.name == name and timing.kind == kind)
+  var stalls = List<Int>()
+  for index, timing in own {
+    others = (own[..index] + own[index + 1..]).filter(
+      other => other.bytes.ceil_div(unit) == timing.bytes.ceil_div(unit)
+    )
+    if timing.micros * others.size > 10 * others.sum(other => other.micros) {
+      stalls.push(timing.micros)
+    }
+  }
+
+  "one {kind} took {try stalls.max()} us, over 10 times the others of its length"
+}
+
+test "each device is warned of its own longest stalls, and of no others" (seed: u32)
+    with scenarios {
+  var rng = random.new(seed), timings = List<Timing>()
+  durations = [0, 10, 10, 11, 100, 101, 105, 106, 1000, 2_147_483_647]
+  for name in ["soil", "air"] {
+    for kind in ["erase", "write"] {
+      for _ in 0..rng.between(1, 8) {
+        bytes = [500, 512, 513, 1024][rng.below(4)]
+        timings.push(Timing { name, kind, bytes, micros: durations[rng.below(durations.size)] })
+      }
+    }
+  }
+
+  rng.shuffle(edit timings)
+  log = timings
+      .map(timing => "{timing.name} {timing.kind} {timing.bytes} {timing.micros}\n")
+      .join("")
+    + "soil link 512 ok\nair link 512 ok\nsoil erase 512 2147483648\n"
+  with_tool(() => {
+    output = run_on(log, "soil 512 4096 50000 0\nair 512 4096 50000 0\n")
+    for name in ["soil", "air"] {
+      section = output.stdout.split_text("\ndevice ").first_where(part => part.starts_with(name))
+        else panic("each device is printed")
+      expect warnings_in(section).filter(warning => warning.starts_with("one "))
+        == ["erase", "write"].filter_map(kind => plain_stall_warning(timings, name, kind))
+    }
   })
 }
