@@ -12,7 +12,7 @@
 6. The fitted models are the ones that match my logs best, or I'm told that the fit didn't settle.
 7. The winner, the starred row and the time that I'm shown agree, and come from my device's own lines.
 8. A line that's out of range is counted once, and changes nothing in the report but the counts.
-9. The order of the log lines doesn't change the report.
+9. The order of the log lines doesn't change the report, warnings included.
 
 ## Other rules
 - A device is a name in the device list, and each name gets its own fit and its own chunk size. Units that should share a fit log under one name.
@@ -30,4 +30,4 @@
 - A probability below 0.01% or above 99.99% is printed as `<0.01%` or `>99.99%`.
 - If a model's lines all have one length, its fixed part is 0, and it grows in proportion to the length.
 - A warning follows the winner if a model's lines have one length, if no chunk or every chunk was lost, if the winner is outside the lengths in the link lines, or if descent hadn't settled after 1,000 steps.
-- A device that can't be tuned doesn't stop the others. A mistake in the device list, or a list with no device, stops the run.
+- A device that can't be tuned gets no warnings, and doesn't stop the others. A mistake in the device list, or a list with no device, stops the run.

@@ -1,10 +1,13 @@
 import ./devices { Device, Positive }
 import ./logs { Tally }
 
-// Each row is a length, a number of lines and their total.
+// Each row is a length, a number of lines and their total, which they share evenly.
 pub fn tallies(rows: [(Int, Int, Int)]) -> Map<Positive, Tally> {
   var by_length = Map<Positive, Tally>()
-  for (length, count, total) in rows { by_length[length] = Tally { count, total } }
+  for (length, count, total) in rows {
+    by_length[length] = Tally { count, total, longest: total.ceil_div(count) }
+  }
+
   by_length
 }
 

@@ -3,6 +3,14 @@
 
 part of report
 
+proof fn one_tally(a: Tally?, b: Tally?, a_lines: [List<u8>], b_lines: [List<u8>]) {
+  require logs.is_tally_of(a, a_lines), logs.is_tally_of(b, b_lines)
+  require is_permutation(a_lines, b_lines)
+  claim a == b
+
+  permutation_has_same_items(a_lines, b_lines)
+}
+
 proof fn same_tally(a: Logs, b: Logs, name: Text, kind: Kind, length: Positive) {
   require identical(a.devices, b.devices), is_permutation(a.lines, b.lines)
   claim logs.tally_in(a.samples, name, kind, length) == logs.tally_in(b.samples, name, kind, length)
@@ -11,6 +19,13 @@ proof fn same_tally(a: Logs, b: Logs, name: Text, kind: Kind, length: Positive) 
     a.lines,
     b.lines,
     line => log_rules.belongs_to(line, a.devices, name, kind, length),
+  )
+
+  one_tally(
+    logs.tally_in(a.samples, name, kind, length),
+    logs.tally_in(b.samples, name, kind, length),
+    a.lines.filter(line => log_rules.belongs_to(line, a.devices, name, kind, length)),
+    b.lines.filter(line => log_rules.belongs_to(line, b.devices, name, kind, length)),
   )
 }
 
@@ -36,6 +51,8 @@ proof fn same_warnings(a: Samples, b: Samples, fit: Fit, sent_bytes: Positive) {
   require a == b
   claim identical(warnings(a, fit, sent_bytes), warnings(b, fit, sent_bytes))
 
+  odd_lines.same_stall(a.erases, b.erases)
+  odd_lines.same_stall(a.writes, b.writes)
   prove identical(Coverage(a, sent_bytes), Coverage(b, sent_bytes))
 }
 

@@ -12,8 +12,8 @@ pub table Rejection | label: LogLine {
 }
 
 // The lines of one kind at one length. `total` adds up their microseconds, or for the link, counts
-// the chunks that were lost.
-pub data Tally { count: Int = 0, total: i128 = 0 }
+// the chunks that were lost. `longest` is the most that one line added to it.
+pub data Tally { count: Int = 0, total: i128 = 0, longest: Int = 0 }
 
 // One device's tallies. Erases are keyed by pages, and the others by bytes.
 pub data Samples {
@@ -48,8 +48,10 @@ pub type Logs {
 pub spec fn is_tally_of(tally: Tally?, lines: [List<u8>]) -> Bool {
   match tally {
     none => lines.size == 0
-    some(Tally { count, total }) =>
-      count == lines.size > 0 and total == lines.sum(line => log_rules.amount(line))
+    some(Tally { count, total, longest }) => count == lines.size > 0
+      and total == lines.sum(line => log_rules.amount(line))
+      and lines.all(line => log_rules.amount(line) <= longest)
+      and lines.any(line => log_rules.amount(line) == longest)
   }
 }
 
@@ -132,6 +134,7 @@ fn record(edit tallies: Map<Positive, Tally>, length: Positive, amount: Int) {
   edit tally = tallies.get_or_insert(length, Tally {})
   tally.count += 1
   tally.total += amount
+  tally.longest = max(tally.longest, amount)
 }
 
 // Whether `after` is `before` with one more line, which added `amount` to its total.
@@ -139,6 +142,7 @@ spec fn has_one_more(after: Tally?, before: Tally?, amount: Int) -> Bool {
   after is some(tally)
     and tally.count == (before?.count else 0) + 1
     and tally.total == (before?.total else 0) + amount
+    and tally.longest == max(before?.longest else amount, amount)
 }
 
 spec fn Entry.belongs_to(self, kind: Kind, length: Int) -> Bool {

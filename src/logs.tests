@@ -20,9 +20,9 @@ test "lines are added up by device, kind and length" {
   expect logs.used == 7
   expect Rejection.all.all(reason => logs.rejected(reason) == 0)
   expect logs.samples.get("soil") == Samples {
-    erases: Map.of_pairs([(2, Tally { count: 2, total: 2000 })]),
-    writes: Map.of_pairs([(300, Tally { count: 1, total: 70 })]),
-    transfers: Map.of_pairs([(300, Tally { count: 3, total: 1 })]),
+    erases: Map.of_pairs([(2, Tally { count: 2, total: 2000, longest: 1100 })]),
+    writes: Map.of_pairs([(300, Tally { count: 1, total: 70, longest: 70 })]),
+    transfers: Map.of_pairs([(300, Tally { count: 3, total: 1, longest: 1 })]),
   }
 
   expect logs.samples.get("air") == Samples { erases: Map.of_pairs([(1, Tally { count: 1 })]) }
@@ -77,7 +77,7 @@ test "a line that isn't UTF-8 is malformed" {
 test "the longest durations add up exactly" {
   line = "soil write 1 2147483647"
   tally = logs_of([line, line]).samples.get("soil")?.writes.get(1)
-  expect tally == Tally { count: 2, total: 4_294_967_294 }
+  expect tally == Tally { count: 2, total: 4_294_967_294, longest: 2_147_483_647 }
 }
 
 test "a length is compared in bytes with its own device's buffer" {

@@ -7,9 +7,10 @@ import unicode
 import ./descent { Fit }
 import ./devices { Device, Positive }
 import ./log_rules { Kind }
-import ./logs { Logs, Rejection, Samples }
+import ./logs { Logs, Rejection, Samples, Tally }
 import ./model { ExpectedMicros, Line, Model, Probability }
 import ./objective { Objective }
+import ./odd_lines
 import ./search
 
 pub fn line_counts(read: Logs) -> Text {
@@ -129,6 +130,8 @@ type Coverage {
   is_all_lost: Bool,
   is_longer_than_logged: Bool,
   is_shorter_than_logged: Bool,
+  erase_stall: Int?,
+  write_stall: Int?,
 }
 
 fn Coverage.new(samples: Samples, sent_bytes: Positive) -> Coverage {
@@ -141,6 +144,8 @@ fn Coverage.new(samples: Samples, sent_bytes: Positive) -> Coverage {
     is_all_lost: transfers.all((_, tally) => tally.total == tally.count),
     is_longer_than_logged: transfers.all((bytes, _) => bytes < sent_bytes),
     is_shorter_than_logged: transfers.all((bytes, _) => bytes > sent_bytes),
+    erase_stall: odd_lines.longest_stall(erases),
+    write_stall: odd_lines.longest_stall(writes),
   }
 }
 
@@ -163,6 +168,12 @@ fn Coverage.warnings(self, fit: Fit) -> List<Text> {
     found.push("the winner is longer than any chunk in the link lines")
   } else if @is_shorter_than_logged {
     found.push("the winner is shorter than any chunk in the link lines")
+  }
+
+  for (kind, stall) in [("erase", @erase_stall), ("write", @write_stall)] {
+    if stall is some(micros) {
+      found.push("one {kind} took {micros} us, over 10 times the others of its length")
+    }
   }
 
   found

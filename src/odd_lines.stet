@@ -1,0 +1,28 @@
+// Finds the few lines that may have decided a device's winner by themselves.
+
+import ./devices { Positive }
+import ./logs { Tally }
+
+// Whether a line took over 10 times the average of the others at its length. If any did, so did the
+// longest. A line that's alone has no others, and makes both sides 0.
+fn has_stall(tally: Tally) -> Bool {
+  i128(tally.longest) * (tally.count - 1) > 10 * (tally.total - tally.longest)
+}
+
+// The longest stall's duration, if there is one.
+pub fn longest_stall(tallies: Map<Positive, Tally>) -> Int? {
+  claim every _, tally in tallies {
+    if has_stall(tally) { result is some(micros) and micros >= tally.longest }
+  }
+
+  claim if result is some(micros) {
+    any _, tally in tallies { has_stall(tally) and tally.longest == micros }
+  }
+
+  tallies.filter_map((_, tally) => if has_stall(tally) { tally.longest } else { none }).max()
+}
+
+pub proof fn same_stall(a: Map<Positive, Tally>, b: Map<Positive, Tally>) {
+  require a == b
+  claim longest_stall(a) == longest_stall(b)
+}
