@@ -514,3 +514,45 @@ test "each device is warned of its own longest stalls, and of no others" (seed: 
     }
   })
 }
+
+const few_lines = "apart from the commonest length, there are fewer than 30 link lines"
+
+test "one short chunk doesn't silence the warnings" with scenarios {
+  (delivered, lost) = each((300, 200), (60, 40))
+  with_tool(() => {
+    log = short_flash + attempts(4096, delivered, lost)
+    expect warnings_in(run_on(log).stdout).size == 2
+    output = run_on(log + "soil link 320 lost\n")
+    expect output.exit_code == 0 and output.stdout.contains("\nwinner: 4096 bytes ")
+    expect warnings_in(output.stdout) == [few_lines]
+  })
+}
+
+test "29 link lines at other lengths get a warning, and 30 don't" with scenarios {
+  with_tool(() => {
+    log = short_flash + attempts(2048, 24, 16) + attempts(512, 16, 4) + attempts(1024, 7, 2)
+    output = run_on(
+      log.replace("soil", "a") + log.replace("soil", "b") + "b link 1024 lost\n",
+      "a 512 2048 50000 120000\nb 512 2048 50000 120000\n",
+    )
+
+    expect output.exit_code == 0
+    expect output.stdout.contains("expected time 81.359 s\nwarning: {few_lines}\n\ndevice b: ")
+    expect output.stdout.ends_with("\nwinner: 1536 bytes (3 pages), expected time 82.396 s\n")
+  })
+}
+
+test "the warnings of odd lines come in order" with scenarios {
+  with_tool(() => {
+    log = short_flash + attempts(512, 8, 2) + attempts(4096, 4, 6)
+    output = run_on(log + "soil erase 512 2147483647\nsoil write 512 31001\n")
+    expect output.exit_code == 0
+    expect output.stdout.ends_with("""
+      winner: 4096 bytes (8 pages), expected time 26402.268 s
+      warning: one erase took 2147483647 us, over 10 times the others of its length
+      warning: one write took 31001 us, over 10 times the others of its length
+      warning: {few_lines}
+
+      """)
+  })
+}
