@@ -99,3 +99,18 @@ test "each reason to doubt a winner" {
   expect warnings(samples_with([(1, 9, 0), (3, 9, 0)]), fit, 2) == ["no logged chunk was lost"]
   expect warnings(samples_with([(1, 9, 9), (3, 9, 9)]), fit, 2) == ["every logged chunk was lost"]
 }
+
+type LinkLines = Int where 1 <= it <= 32
+type LinkLengths = List<LinkLines> where 1 <= it.size <= 4
+
+test "there's a warning whenever fewer than 30 link lines decide the slope" (
+  counts: LinkLengths,
+  sent_bytes: Small,
+) {
+  rows = List.filled_by(counts.size, i => (100 * (i + 1), Int(counts[i]), counts[i] / 2))
+  found = warnings(samples_with(rows), fit, sent_bytes)
+  others = counts.sorted()[..counts.size - 1].sum()
+  expect others >= 30 or not found.is_empty()
+  expect (found.last() == "apart from the commonest length, there are fewer than 30 link lines")
+    == (1 <= others <= 29)
+}
