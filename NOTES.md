@@ -1,7 +1,7 @@
 # Notes
 
 ## Open questions
-- **How many link lines does a length need before it counts?** Here one is enough. With 500 attempts at 4096 bytes, 200 of them lost, and the example's flash, the winner is 2048, with two warnings. Add one lost chunk of 320 bytes, such as a patch's last, and it's 4096, with none. The tool could warn whenever a few lines decide the slope.
+None.
 
 ## Rules that must always hold
 1. The chunk I'm told to use is a whole number of flash pages, at least one, and fits my device's receive buffer.
@@ -30,4 +30,5 @@
 - A probability below 0.01% or above 99.99% is printed as `<0.01%` or `>99.99%`.
 - If a model's lines all have one length, its fixed part is 0, and it grows in proportion to the length.
 - A warning follows the winner if a model's lines have one length, if no chunk or every chunk was lost, if the winner is outside the lengths in the link lines, or if descent hadn't settled after 1,000 steps.
+- If lengths tie as a device's commonest in the link lines, only one of them is left out of the count that's compared with 30.
 - A device that can't be tuned gets no warnings, and doesn't stop the others. A mistake in the device list, or a list with no device, stops the run.

@@ -22,7 +22,29 @@ pub fn longest_stall(tallies: Map<Positive, Tally>) -> Int? {
   tallies.filter_map((_, tally) => if has_stall(tally) { tally.longest } else { none }).max()
 }
 
+// How many lines there are, leaving out those at the commonest length. If lengths tie for that,
+// only one of them is left out.
+pub fn lines_at_other_lengths(tallies: Map<Positive, Tally>) -> Int {
+  spec lines = tallies.values().sum(tally => tally.count)
+  claim every _, tally in tallies { result <= lines - tally.count }
+  claim if tallies.is_empty() {
+    result == 0
+  } else {
+    any _, tally in tallies { result == lines - tally.count }
+  }
+
+  counts = tallies.map((_, tally) => tally.count)
+  counts.sum() - (counts.max() else 0)
+}
+
 pub proof fn same_stall(a: Map<Positive, Tally>, b: Map<Positive, Tally>) {
   require a == b
   claim longest_stall(a) == longest_stall(b)
+}
+
+pub proof fn same_other_lines(a: Map<Positive, Tally>, b: Map<Positive, Tally>) {
+  require a == b
+  claim lines_at_other_lengths(a) == lines_at_other_lengths(b)
+
+  permutation_of_equal_maps(a, b)
 }

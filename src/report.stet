@@ -120,6 +120,7 @@ fn winner_line(fitted: Model, device: Device, patch_bytes: Positive, winner: Pos
 }
 
 const unsettled = "the fit was still improving when its steps ran out"
+const few_link_lines = "apart from the commonest length, there are fewer than 30 link lines"
 
 // How much a device's logs can say about a winner, whose longest chunk holds `sent_bytes`.
 type Coverage {
@@ -132,6 +133,7 @@ type Coverage {
   is_shorter_than_logged: Bool,
   erase_stall: Int?,
   write_stall: Int?,
+  other_link_lines: Int,  // Those that aren't at the commonest length.
 }
 
 fn Coverage.new(samples: Samples, sent_bytes: Positive) -> Coverage {
@@ -146,6 +148,7 @@ fn Coverage.new(samples: Samples, sent_bytes: Positive) -> Coverage {
     is_shorter_than_logged: transfers.all((bytes, _) => bytes > sent_bytes),
     erase_stall: odd_lines.longest_stall(erases),
     write_stall: odd_lines.longest_stall(writes),
+    other_link_lines: odd_lines.lines_at_other_lengths(transfers),
   }
 }
 
@@ -176,6 +179,7 @@ fn Coverage.warnings(self, fit: Fit) -> List<Text> {
     }
   }
 
+  if 1 <= @other_link_lines <= 29 { found.push(few_link_lines) }
   found
 }
 

@@ -19,7 +19,7 @@ fn samples_with(transfers: [(Int, Int, Int)]) -> Samples {
 
 test "the parameters, each candidate and the winner" {
   device = Device { page_bytes: 100, buffer_bytes: 350, bits_per_second: 8000, ack_micros: 400_000 }
-  expect tuning(samples_with([(100, 9, 1), (300, 9, 5)]), fit, device, 600) == """
+  expect tuning(samples_with([(100, 30, 1), (300, 30, 5)]), fit, device, 600) == """
     fit:   4 steps, loss 2.5 -> 2.25
     erase: 500 us + 2000 us per page
     write: 100 us + 4 us per byte
@@ -88,7 +88,7 @@ test "extreme values" {
 }
 
 test "each reason to doubt a winner" {
-  varied = samples_with([(100, 9, 1), (300, 9, 5)])
+  varied = samples_with([(100, 30, 1), (300, 30, 5)])
   expect warnings(varied, fit, each(100, 300)).is_empty()
   expect warnings(varied, fit, 301) == ["the winner is longer than any chunk in the link lines"]
   expect warnings(varied, fit, 99) == ["the winner is shorter than any chunk in the link lines"]
@@ -96,8 +96,9 @@ test "each reason to doubt a winner" {
     == ["the fit was still improving when its steps ran out"]
   expect warnings(samples_with([(100, 9, 1)]), fit, 100)
     == ["the link lines have one length, so no fixed part was fitted"]
-  expect warnings(samples_with([(1, 9, 0), (3, 9, 0)]), fit, 2) == ["no logged chunk was lost"]
-  expect warnings(samples_with([(1, 9, 9), (3, 9, 9)]), fit, 2) == ["every logged chunk was lost"]
+  expect warnings(samples_with([(1, 30, 0), (3, 30, 0)]), fit, 2) == ["no logged chunk was lost"]
+  expect warnings(samples_with([(1, 30, 30), (3, 30, 30)]), fit, 2)
+    == ["every logged chunk was lost"]
 }
 
 type LinkLines = Int where 1 <= it <= 32
@@ -113,4 +114,16 @@ test "there's a warning whenever fewer than 30 link lines decide the slope" (
   expect others >= 30 or not found.is_empty()
   expect (found.last() == "apart from the commonest length, there are fewer than 30 link lines")
     == (1 <= others <= 29)
+}
+
+test "the warnings of odd lines follow the others" {
+  stalled = Map<Positive, Tally>.of_pairs([(1, Tally { count: 2, total: 12, longest: 11 })])
+  samples = Samples { ..samples_with([(1, 1, 0), (2, 1, 0)]), writes: stalled }
+  expect warnings(samples, fit, 3) == [
+    "the write lines have one length, so no fixed part was fitted",
+    "no logged chunk was lost",
+    "the winner is longer than any chunk in the link lines",
+    "one write took 11 us, over 10 times the others of its length",
+    "apart from the commonest length, there are fewer than 30 link lines",
+  ]
 }
