@@ -1,7 +1,31 @@
-// A proof that the order of the log lines doesn't change the report. The same lines give the same
-// tallies, though perhaps in another order, and nothing that's printed depends on that order.
+// Proofs that the order of the log lines doesn't change the report, and that a rejected line only
+// changes the counts. The same used lines give the same tallies, though perhaps in another order,
+// and nothing that's printed depends on that order.
 
 part of report
+
+spec fn used_lines(read: Logs) -> [List<u8>] {
+  read.lines.filter(line => log_rules.is_used(line, read.devices))
+}
+
+spec fn use_same_lines(a: Logs, b: Logs) -> Bool {
+  identical(a.devices, b.devices) and is_permutation(used_lines(a), used_lines(b))
+}
+
+proof fn own_lines_are_used(
+  lines: [List<u8>],
+  known: Map<Text, Device>,
+  name: Text,
+  kind: Kind,
+  length: Positive,
+) {
+  claim identical(
+    lines
+      .filter(line => log_rules.is_used(line, known))
+      .filter(line => log_rules.belongs_to(line, known, name, kind, length)),
+    lines.filter(line => log_rules.belongs_to(line, known, name, kind, length)),
+  )
+}
 
 proof fn one_tally(a: Tally?, b: Tally?, a_lines: [List<u8>], b_lines: [List<u8>]) {
   require logs.is_tally_of(a, a_lines), logs.is_tally_of(b, b_lines)
@@ -12,15 +36,17 @@ proof fn one_tally(a: Tally?, b: Tally?, a_lines: [List<u8>], b_lines: [List<u8>
 }
 
 proof fn same_tally(a: Logs, b: Logs, name: Text, kind: Kind, length: Positive) {
-  require identical(a.devices, b.devices), is_permutation(a.lines, b.lines)
+  require use_same_lines(a, b)
   claim logs.tally_in(a.samples, name, kind, length) == logs.tally_in(b.samples, name, kind, length)
 
   permutation_filter(
-    a.lines,
-    b.lines,
+    used_lines(a),
+    used_lines(b),
     line => log_rules.belongs_to(line, a.devices, name, kind, length),
   )
 
+  own_lines_are_used(a.lines, a.devices, name, kind, length)
+  own_lines_are_used(b.lines, b.devices, name, kind, length)
   one_tally(
     logs.tally_in(a.samples, name, kind, length),
     logs.tally_in(b.samples, name, kind, length),
@@ -30,7 +56,7 @@ proof fn same_tally(a: Logs, b: Logs, name: Text, kind: Kind, length: Positive) 
 }
 
 proof fn same_samples(a: Logs, b: Logs, name: Text) {
-  require identical(a.devices, b.devices), is_permutation(a.lines, b.lines)
+  require use_same_lines(a, b)
   claim (a.samples.get(name) else Samples {}) == (b.samples.get(name) else Samples {})
 
   prove every kind: Kind, length: Positive {
@@ -72,7 +98,7 @@ proof fn same_tuning(a: Samples, b: Samples, fit: Fit, device: Device, patch_byt
 }
 
 proof fn same_outcome(a: Logs, b: Logs, name: Text, device: Device, patch_bytes: Positive) {
-  require identical(a.devices, b.devices), is_permutation(a.lines, b.lines)
+  require use_same_lines(a, b)
   claim if outcome(a.samples, name, device, patch_bytes) returns x
       and outcome(b.samples, name, device, patch_bytes) returns y {
     x.text == y.text and x.is_tuned == y.is_tuned
@@ -87,6 +113,27 @@ proof fn same_outcome(a: Logs, b: Logs, name: Text, device: Device, patch_bytes:
   }
 }
 
+proof fn same_sections(a: Logs, b: Logs, patch_bytes: Positive) {
+  require use_same_lines(a, b)
+  require every name, device in a.devices {
+    outcome(a.samples, name, device, patch_bytes) returns _
+      and outcome(b.samples, name, device, patch_bytes) returns _
+  }
+
+  claim sections(a.samples, a.devices.entry_list(), patch_bytes)
+    == sections(b.samples, b.devices.entry_list(), patch_bytes)
+
+  listed = a.devices.entry_list()
+  prove every device in listed {
+    outcome(a.samples, device.key, device.value, patch_bytes).text
+      == outcome(b.samples, device.key, device.value, patch_bytes).text
+  } by {
+    same_outcome(a, b, device.key, device.value, patch_bytes)
+  }
+
+  prove sections(a.samples, listed, patch_bytes) == sections(b.samples, listed, patch_bytes)
+}
+
 // Two runs that read the same lines, in any order, print the same report.
 pub proof fn order_is_ignored(a: Logs, b: Logs, patch_bytes: Positive) {
   require identical(a.devices, b.devices), is_permutation(a.lines, b.lines)
@@ -98,13 +145,31 @@ pub proof fn order_is_ignored(a: Logs, b: Logs, patch_bytes: Positive) {
   claim whole_text(a, patch_bytes) == whole_text(b, patch_bytes)
 
   same_counts(a, b)
-  listed = a.devices.entry_list()
-  prove every device in listed {
-    outcome(a.samples, device.key, device.value, patch_bytes).text
-      == outcome(b.samples, device.key, device.value, patch_bytes).text
-  } by {
-    same_outcome(a, b, device.key, device.value, patch_bytes)
+  permutation_filter(a.lines, b.lines, line => log_rules.is_used(line, a.devices))
+  same_sections(a, b, patch_bytes)
+}
+
+// A line that's rejected, wherever it comes, adds 1 to its reason's count and changes nothing else.
+pub proof fn rejected_line_is_only_counted(a: Logs, b: Logs, at: Size, patch_bytes: Positive) {
+  require identical(a.devices, b.devices),
+    at < a.lines.size,
+    identical(b.lines, a.lines.without(at))
+  require log_rules.rejection(a.lines[at], a.devices) is not none
+  require every name, device in a.devices {
+    outcome(a.samples, name, device, patch_bytes) returns _
+      and outcome(b.samples, name, device, patch_bytes) returns _
   }
 
-  prove sections(a.samples, listed, patch_bytes) == sections(b.samples, listed, patch_bytes)
+  claim a.used == b.used
+  claim every reason: Rejection {
+    a.rejected(reason)
+      == b.rejected(reason) + Int(log_rules.rejection(a.lines[at], a.devices) == reason)
+  }
+
+  claim sections(a.samples, a.devices.entry_list(), patch_bytes)
+    == sections(b.samples, b.devices.entry_list(), patch_bytes)
+
+  prove identical(used_lines(a), used_lines(b))
+
+  same_sections(a, b, patch_bytes)
 }
