@@ -1,12 +1,26 @@
 // Finds the few lines that may have decided a device's winner by themselves.
 
 import ./devices { Positive }
+import ./log_rules
 import ./logs { Tally }
 
 // Whether a line took over 10 times the average of the others at its length. If any did, so did the
 // longest. A line that's alone has no others, and makes both sides 0.
 fn has_stall(tally: Tally) -> Bool {
   i128(tally.longest) * (tally.count - 1) > 10 * (tally.total - tally.longest)
+}
+
+// The rule for one of a tally's lines, with `micros` as its duration.
+spec fn is_stall(micros: Int, lines: [List<u8>]) -> Bool {
+  others = lines.size - 1
+  others >= 1 and micros * others > 10 * (lines.sum(line => log_rules.amount(line)) - micros)
+}
+
+// Adding lines up into a tally hides no stall, and invents none.
+pub proof fn tally_shows_stalls(tally: Tally, lines: [List<u8>]) {
+  require logs.is_tally_of(tally, lines)
+  claim has_stall(tally) == lines.any(line => is_stall(log_rules.amount(line), lines))
+  claim has_stall(tally) == is_stall(tally.longest, lines)
 }
 
 // The longest stall's duration, if there is one.

@@ -122,6 +122,10 @@ fn winner_line(fitted: Model, device: Device, patch_bytes: Positive, winner: Pos
 const unsettled = "the fit was still improving when its steps ran out"
 const few_link_lines = "apart from the commonest length, there are fewer than 30 link lines"
 
+fn stall_warning(kind: Str, micros: Int) -> Text {
+  "one {kind} took {micros} us, over 10 times the others of its length"
+}
+
 // How much a device's logs can say about a winner, whose longest chunk holds `sent_bytes`.
 type Coverage {
   erase_lengths: Int,
@@ -174,9 +178,7 @@ fn Coverage.warnings(self, fit: Fit) -> List<Text> {
   }
 
   for (kind, stall) in [("erase", @erase_stall), ("write", @write_stall)] {
-    if stall is some(micros) {
-      found.push("one {kind} took {micros} us, over 10 times the others of its length")
-    }
+    if stall is some(micros) { found.push(stall_warning(kind, micros)) }
   }
 
   if 1 <= @other_link_lines <= 29 { found.push(few_link_lines) }
@@ -186,6 +188,17 @@ fn Coverage.warnings(self, fit: Fit) -> List<Text> {
 // The reasons to doubt a winner.
 fn warnings(samples: Samples, fit: Fit, sent_bytes: Positive) -> List<Text> {
   claim fit.is_settled or result.has(unsettled)
+  claim if odd_lines.longest_stall(samples.erases) is some(micros) {
+    result.has(stall_warning("erase", micros))
+  }
+
+  claim if odd_lines.longest_stall(samples.writes) is some(micros) {
+    result.has(stall_warning("write", micros))
+  }
+
+  claim if 0 < odd_lines.lines_at_other_lengths(samples.transfers) < 30 {
+    result.has(few_link_lines)
+  }
 
   Coverage(samples, sent_bytes).warnings(fit)
 }
