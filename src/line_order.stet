@@ -31,19 +31,11 @@ proof fn one_tally(a: Tally?, b: Tally?, a_lines: [List<u8>], b_lines: [List<u8>
   require logs.is_tally_of(a, a_lines), logs.is_tally_of(b, b_lines)
   require is_permutation(a_lines, b_lines)
   claim a == b
-
-  permutation_has_same_items(a_lines, b_lines)
 }
 
 proof fn same_tally(a: Logs, b: Logs, name: Text, kind: Kind, length: Positive) {
   require use_same_lines(a, b)
   claim logs.tally_in(a.samples, name, kind, length) == logs.tally_in(b.samples, name, kind, length)
-
-  permutation_filter(
-    used_lines(a),
-    used_lines(b),
-    line => log_rules.belongs_to(line, a.devices, name, kind, length),
-  )
 
   own_lines_are_used(a.lines, a.devices, name, kind, length)
   own_lines_are_used(b.lines, b.devices, name, kind, length)
@@ -145,7 +137,6 @@ pub proof fn order_is_ignored(a: Logs, b: Logs, patch_bytes: Positive) {
   claim whole_text(a, patch_bytes) == whole_text(b, patch_bytes)
 
   same_counts(a, b)
-  permutation_filter(a.lines, b.lines, line => log_rules.is_used(line, a.devices))
   same_sections(a, b, patch_bytes)
 }
 
@@ -169,6 +160,7 @@ pub proof fn rejected_line_is_only_counted(a: Logs, b: Logs, at: Size, patch_byt
   claim sections(a.samples, a.devices.entry_list(), patch_bytes)
     == sections(b.samples, b.devices.entry_list(), patch_bytes)
 
+  // The rejected line was never among the used ones, which are all that a device's section reads.
   prove identical(used_lines(a), used_lines(b))
 
   same_sections(a, b, patch_bytes)
