@@ -5,17 +5,23 @@ None.
 
 ## Rules that must always hold
 1. The chunk I'm told to use is a whole number of flash pages, at least one, and fits my device's receive buffer.
-2. No other allowed size has a lower expected update time than the winner.
+2. No other allowed size has a lower expected update time than the winner. For a fleet, none does better on my goal, and every unit counts once in it, however many lines it has.
 3. A fitted failure probability is never zero and never one, and no fitted parameter is negative, infinite or NaN.
 4. No fitting step is kept if it raises the loss on my logs.
 5. A log line with a negative duration or an unknown device is rejected and counted, and never used. Every good line is used once, whichever way the lines end.
 6. The fitted models are the ones that match my logs best, or I'm told that the fit didn't settle.
-7. The winner, the starred row and the time that I'm shown agree, and come from my device's own lines.
+7. The winner, the starred row and the time that I'm shown agree, and come from my device's own lines. For a fleet, the two tables and the winner's line agree.
 8. A line that's out of range is counted once, and changes nothing in the report but the counts.
 9. The order of the log lines doesn't change the report, warnings included.
+10. Other units' link lines never change an `own` link model.
 
 ## Other rules
-- A device is a name in the device list, and each name gets its own fit and its own chunk size. Units that should share a fit log under one name.
+- A device is a name in the device list, and each gets its own fit and its own chunk size. Any other name in a log is cut at its last `/`, into a listed device and a unit that isn't empty, or else it's an unknown device.
+- Each different name in a device's used link lines is a unit, the bare name included. A tuned device is reported as a fleet if it has any other unit than that, even just one. Otherwise `--goal` changes nothing.
+- A unit with 10 or more used link lines has its own link model. The others share the device's, which is fitted from all its lines, and all use the device's erase and write models.
+- A fleet of over 20,000 units isn't refused.
+- Units are listed slowest first by their times before rounding, and equals by their names' bytes as logged. So two that show the same time may not be in order of name.
+- A fleet's warnings count only `own` units, out of all its units, and say "units" even of one. The other warnings go by all the device's lines, but the one for an unsettled fit covers units' fits too.
 - A lost chunk costs its time on the air and the wait for the acknowledgement, but no second erase or write.
 - The bit rate and the acknowledgement time are given in the device list, and aren't fitted.
 - A log that's named twice counts twice, even through a link.
