@@ -17,12 +17,22 @@ spec fn device_named(word: [u8], known: Map<Text, Device>) -> Device? {
   if word.utf8() is some(name) { known.get(name) } else { none }
 }
 
+// The part of a line's name that has to be in the device list.
+spec fn device_part(word: [u8], known: Map<Text, Device>) -> [u8] {
+  if device_named(word, known) is not none { return word }
+  if word.find_last('/') is some(slash) and slash + 1 < word.size { word[..slash] } else { word }
+}
+
+pub spec fn device_of(word: [u8], known: Map<Text, Device>) -> Device? {
+  device_named(device_part(word, known), known)
+}
+
 // Why the line is rejected, or none if it's skipped or used. The first reason that applies wins.
 pub spec fn rejection(line: [u8], known: Map<Text, Device>) -> Rejection? {
   if is_skipped(line) { return none }
   if not is_utf8(line) { return :malformed }
   [name, kind, length, value] = line.word_list() else return :malformed
-  device = device_named(name, known) else return :unknown_device
+  device = device_of(name, known) else return :unknown_device
   if kind == "erase" or kind == "write" {
     micros = whole_number(value) else return :malformed
     if micros < 0 { return :negative_duration }
@@ -52,7 +62,7 @@ pub spec fn belongs_to(
   [name_word, kind_word, length_word, _] = line.word_list() else return false
   device = known.get(name) else return false
   bytes = whole_number(length_word) else return false
-  is_used(line, known) and name_word == name and match kind {
+  is_used(line, known) and device_part(name_word, known) == name and match kind {
     :erase => kind_word == "erase"
       and (length - 1) * device.page_bytes < bytes <= length * device.page_bytes
     :write => kind_word == "write" and bytes == length

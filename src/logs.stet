@@ -105,6 +105,15 @@ fn Entry.is_in_range(self) -> Bool {
   }
 }
 
+// Returns the listed name and the device that a line's name, DEVICE or DEVICE/UNIT, stands for.
+fn find_device(name: Str, known: Map<Text, Device>) -> (Str, Device)? {
+  from name
+
+  if known.get(name) is some(device) { return (name, device) }
+  (listed, some(unit)) = name.cut_last('/') else return none
+  if unit.is_empty() { none } else { (listed, try known.get(listed)) }
+}
+
 fn parse_entry(line: Str, known: Map<Text, Device>) -> Entry {
   from line
   proved require not log_rules.is_skipped(line)
@@ -120,8 +129,8 @@ fn parse_entry(line: Str, known: Map<Text, Device>) -> Entry {
     }
   }
 
-  [name, kind, length, value] = line.words().list() else fail Rejection.malformed
-  device = known.get(name) else fail Rejection.unknown_device
+  [unit, kind, length, value] = line.words().list() else fail Rejection.malformed
+  (name, device) = find_device(unit, known) else fail Rejection.unknown_device
   event = parse_event(kind, value)
   number = length.to_int() else fail Rejection.malformed
   bytes = Positive.of(number) else fail Rejection.malformed
@@ -210,16 +219,16 @@ pub fn Logs.add_line(edit self, line: [u8]) -> Rejection? {
   claim if result is none and not log_rules.is_skipped(line) {
     words = line.word_list()
     words.size == 4
-      and words[0].utf8() is some(name)
-      and @devices.has(name)
+      and any listed, _ in @devices {
+        words[0] == listed or words[0].starts_with(listed.bytes + "/")
+      }
       and (parsed_int(words[3]) else 0) >= 0
   }
 
   // Nor is it used if its device couldn't have logged it.
   claim if result is none and not log_rules.is_skipped(line) {
     line.word_list() is [name_word, _, length, value]
-      and name_word.utf8() is some(name)
-      and @devices.get(name) is some(device)
+      and log_rules.device_of(name_word, @devices) is some(device)
       and (parsed_int(length) else 0) <= device.buffer_bytes
       and (parsed_int(value) else 0) < 1 << 31
   }

@@ -56,6 +56,13 @@ table BadLine     | line: Str                             | reason: Rejection {
   long_stranger   | "sea link 4097 ok"                    | :unknown_device
   long_outcome    | "soil link 4097 maybe"                | :malformed
   slow_and_empty  | "soil write 0 2147483648"             | :malformed
+  empty_unit      | "soil/ link 256 ok"                   | :unknown_device
+  empty_device    | "/soil link 256 ok"                   | :unknown_device
+  stranger_unit   | "sea/1 link 256 ok"                   | :unknown_device
+  unit_of_unit    | "soil/1/2 link 256 ok"                | :unknown_device
+  negative_unit   | "soil/1 erase 256 -1"                 | :negative_duration
+  malformed_unit  | "soil/1 link 0 ok"                    | :malformed
+  long_unit       | "soil/1 link 4097 ok"                 | :out_of_range
 }
 
 test "a bad line is counted once, under its reason, and changes nothing else" {
@@ -86,4 +93,19 @@ test "a length is compared in bytes with its own device's buffer" {
   expect logs.add_line("soil {kind} 1100 {value}") is none
   expect logs.add_line("soil {kind} 1101 {value}") == :out_of_range
   expect logs.add_line("air {kind} 1101 {value}") is none
+}
+
+test "a listed name is that device, and any other is cut at its last slash" {
+  var logs = Logs(devices.parse("soil 1 9 1 0\nsoil/x 1 9 1 0\nsoil/ 1 9 1 0"))
+  (name, listed) = each(
+    ("soil/1", "soil"),
+    ("soil/é", "soil"),
+    ("soil/x", "soil/x"),
+    ("soil/x/1", "soil/x"),
+    ("soil/", "soil/"),
+    ("soil//1", "soil/"),
+  )
+
+  expect logs.add_line("{name} write 9 1") is none
+  expect logs.samples.keys() == [listed]
 }

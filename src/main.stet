@@ -11,6 +11,7 @@ import ./report
 //
 // A line of the device list is NAME PAGE_BYTES BUFFER_BYTES BITS_PER_SECOND ACK_MICROSECONDS.
 // A line of a log is NAME erase|write BYTES MICROSECONDS, or NAME link BYTES ok|lost.
+// There NAME is a listed device, or DEVICE/UNIT for one unit of a fleet.
 data Options {
   devices: cli.File,           // the device list
   patch_bytes: PatchBytes,     // the size of the update
