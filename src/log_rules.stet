@@ -70,6 +70,17 @@ pub spec fn belongs_to(
   }
 }
 
+// Whether the line is a link line of this device's, at this length and under this unit's name.
+pub spec fn belongs_to_unit(
+  line: [u8],
+  known: Map<Text, Device>,
+  name: Str,
+  unit: Str,
+  length: Int,
+) -> Bool {
+  belongs_to(line, known, name, :link, length) and line.word_list()[0] == unit
+}
+
 // What a line that's used adds to its tally's total: its duration, or 1 for a chunk that was lost.
 pub spec fn amount(line: [u8]) -> Int {
   [_, kind, _, value] = line.word_list() else return 0

@@ -1,4 +1,4 @@
-// Reads log lines, and adds them up by device and chunk length. The totals are all that a fit
+// Reads log lines, and adds them up by device, unit and chunk length. The totals are all that a fit
 // needs, so memory doesn't grow with the number of lines.
 
 import ./devices { Device, Micros, Positive }
@@ -20,10 +20,20 @@ pub data Samples {
   erases: Map<Positive, Tally> = Map(),
   writes: Map<Positive, Tally> = Map(),
   transfers: Map<Positive, Tally> = Map(),
+  // The transfers again, by the name in their lines. This stays empty while they all have the
+  // device's bare name, so that a log with no units isn't held twice.
+  units: Map<Text, Map<Positive, Tally>> = Map(),
 }
 
 type Event = erase(Micros) | write(Micros) | delivered | lost
-type Entry { name: Str, device: Device, bytes: Positive, event: Event }
+
+type Entry {
+  name: Str,  // As it's listed.
+  unit: Str,  // As it's logged, with the device's name.
+  device: Device,
+  bytes: Positive,
+  event: Event,
+}
 
 pub type Logs {
   pub readonly devices: Map<Text, Device>,
@@ -44,6 +54,13 @@ pub type Logs {
       @lines.filter(line => log_rules.belongs_to(line, @devices, name, kind, length)),
     )
   }
+  claim every name: Text, unit: Text, length: Positive {
+    is_tally_of(
+      unit_tally_in(@samples, name, unit, length),
+      @lines.filter(line => log_rules.belongs_to_unit(line, @devices, name, unit, length)),
+    )
+  }
+  claim every name, own in @samples { own.has_real_units(name) }
 
 pub spec fn is_tally_of(tally: Tally?, lines: [List<u8>]) -> Bool {
   match tally {
@@ -78,6 +95,27 @@ pub spec fn tally_in(
   length: Positive,
 ) -> Tally? {
   if samples.get(name) is some(own) { own.tally(kind, length) } else { none }
+}
+
+// One unit's link lines at one length, where `name` is the device's.
+pub spec fn Samples.unit_tally(self, name: Str, unit: Str, length: Positive) -> Tally? {
+  if @units.is_empty() and unit == name { return @transfers.get(length) }
+  if @units.get(unit) is some(own) { own.get(length) } else { none }
+}
+
+pub spec fn unit_tally_in(
+  samples: Map<Text, Samples>,
+  name: Str,
+  unit: Str,
+  length: Positive,
+) -> Tally? {
+  if samples.get(name) is some(own) { own.unit_tally(name, unit, length) } else { none }
+}
+
+// Whether every unit has a line, and the device's bare name isn't the only one.
+pub spec fn Samples.has_real_units(self, name: Str) -> Bool {
+  (every _, own in @units { own.size > 0 })
+    and (@units.is_empty() or any unit, _ in @units { unit != name })
 }
 
 fn parse_duration(word: Str) -> Micros {
@@ -129,12 +167,14 @@ fn parse_entry(line: Str, known: Map<Text, Device>) -> Entry {
     }
   }
 
+  claim if succeeds { result.unit == line.bytes.word_list()[0] }
+
   [unit, kind, length, value] = line.words().list() else fail Rejection.malformed
   (name, device) = find_device(unit, known) else fail Rejection.unknown_device
   event = parse_event(kind, value)
   number = length.to_int() else fail Rejection.malformed
   bytes = Positive.of(number) else fail Rejection.malformed
-  entry = Entry { name, device, bytes, event }
+  entry = Entry { name, unit, device, bytes, event }
   if not entry.is_in_range() { fail Rejection.out_of_range }
   entry
 }
@@ -170,6 +210,18 @@ spec fn Entry.amount(self) -> Int {
   }
 }
 
+fn Samples.add_transfer(edit self, entry: Entry, lost: Int) {
+  if @units.is_empty() and entry.unit != entry.name and not @transfers.is_empty() {
+    @units[entry.name] = @transfers  // All the earlier lines had the bare name.
+  }
+
+  if not @units.is_empty() or entry.unit != entry.name {
+    record(edit @units.get_or_insert(entry.unit, Map()), entry.bytes, lost)
+  }
+
+  record(edit @transfers, entry.bytes, lost)
+}
+
 fn Samples.add(edit self, entry: Entry) {
   claim every kind: Kind, length: Positive {
     if entry.belongs_to(kind, length) {
@@ -179,11 +231,22 @@ fn Samples.add(edit self, entry: Entry) {
     }
   }
 
+  claim every unit: Text, length: Positive {
+    before = (old self).unit_tally(entry.name, unit, length)
+    if unit == entry.unit and entry.belongs_to(:link, length) {
+      has_one_more(@unit_tally(entry.name, unit, length), before, entry.amount())
+    } else {
+      @unit_tally(entry.name, unit, length) == before
+    }
+  }
+
+  claim if (old self).has_real_units(entry.name) { @has_real_units(entry.name) }
+
   match entry.event {
     :erase(micros) => record(edit @erases, entry.device.pages_for(entry.bytes), micros)
     :write(micros) => record(edit @writes, entry.bytes, micros)
-    :delivered => record(edit @transfers, entry.bytes, 0)
-    :lost => record(edit @transfers, entry.bytes, 1)
+    :delivered => @add_transfer(entry, 0)
+    :lost => @add_transfer(entry, 1)
   }
 }
 
@@ -200,6 +263,19 @@ fn accept(edit samples: Map<Text, Samples>, entry: Entry) {
     } else {
       tally_in(samples, name, kind, length) == before
     }
+  }
+
+  claim every name: Text, unit: Text, length: Positive {
+    before = unit_tally_in(old samples, name, unit, length)
+    if name == entry.name and unit == entry.unit and entry.belongs_to(:link, length) {
+      has_one_more(unit_tally_in(samples, name, unit, length), before, entry.amount())
+    } else {
+      unit_tally_in(samples, name, unit, length) == before
+    }
+  }
+
+  claim if every name, own in old samples { own.has_real_units(name) } {
+    every name, own in samples { own.has_real_units(name) }
   }
 
   samples.get_or_insert(entry.name, Samples {}).add(entry)
@@ -245,6 +321,16 @@ pub fn Logs.add_line(edit self, line: [u8]) -> Rejection? {
       has_one_more(tally_in(@samples, name, kind, length), before, log_rules.amount(line))
     } else {
       tally_in(@samples, name, kind, length) == before
+    }
+  }
+
+  // A good link line is also added to its own unit's, and to no other unit's.
+  claim every name: Text, unit: Text, length: Positive {
+    before = unit_tally_in(old @samples, name, unit, length)
+    if log_rules.belongs_to_unit(line, @devices, name, unit, length) {
+      has_one_more(unit_tally_in(@samples, name, unit, length), before, log_rules.amount(line))
+    } else {
+      unit_tally_in(@samples, name, unit, length) == before
     }
   }
 

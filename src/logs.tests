@@ -109,3 +109,23 @@ test "a listed name is that device, and any other is cut at its last slash" {
   expect logs.add_line("{name} write 9 1") is none
   expect logs.samples.keys() == [listed]
 }
+
+test "link lines are added up by unit too, wherever the bare name comes" {
+  var lines: List<Str> = ["soil/1 link 300 lost", "soil/2 link 9 ok", "soil/1 link 300 ok"]
+  lines.insert(each(0..=3), "soil link 300 lost")
+  soil = logs_of(lines).samples["soil"]
+  expect soil.transfers.get(300) == Tally { count: 3, total: 2, longest: 1 }
+  expect soil.units.keys().sorted() == ["soil", "soil/1", "soil/2"]
+  expect soil.units["soil"] == Map.of_pairs([(300, Tally { count: 1, total: 1, longest: 1 })])
+  expect soil.units["soil/1"] == Map.of_pairs([(300, Tally { count: 2, total: 1, longest: 1 })])
+  expect soil.units["soil/2"] == Map.of_pairs([(9, Tally { count: 1 })])
+}
+
+test "only a link line that's used makes a unit" {
+  others: List<Str> = [
+    "soil/1 erase 9 9", "soil/2 write 9 9", "soil/3 link 0 ok", "air/4 link 9 ok",
+  ]
+  expect logs_of(others + ["soil link 9 ok"]).samples["soil"].units.is_empty()
+  expect logs_of(others + ["soil erase 9 9", "soil/5 link 9 ok"]).samples["soil"].units.keys()
+    == ["soil/5"]
+}

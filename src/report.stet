@@ -141,7 +141,7 @@ type Coverage {
 }
 
 fn Coverage.new(samples: Samples, sent_bytes: Positive) -> Coverage {
-  Samples { erases, writes, transfers } = samples
+  Samples { erases, writes, transfers, units: _ } = samples
   Coverage {
     erase_lengths: erases.size,
     write_lengths: writes.size,
