@@ -119,6 +119,14 @@ test "no line fits the logs better, however lopsided they are" (seed: u32) {
   expect is_best_fit(times, transfers)
 }
 
+test "a link that's fitted alone is fitted as well" (seed: u32) {
+  (_, transfers) = lopsided_rows(seed)
+  alone = fit(Objective.of_link(tallies(transfers)))
+  expect alone.is_settled
+  expect link_error(transfers, alone.model.hazard)
+    <= least_error(20.0, line => link_error(transfers, line)) + 1e-3
+}
+
 // The claims take `loss` on trust, so this measures each step with the plain versions.
 fn plain_loss(times: [Row], transfers: [Row], fitted: Model) -> F64 {
   timings = F64(times.sum(row => row.1))

@@ -131,6 +131,13 @@ pub fn Objective.new(samples: Samples) -> Objective {
   }
 }
 
+// For a link alone. Its flash takes no time, which the start fits exactly, so only the link lines
+// decide the loss and the steps.
+pub fn Objective.of_link(transfers: Map<Positive, Tally>) -> Objective {
+  instant = Series { points: [Point { length: 1.0, share: 1.0, mean: 0.0 }], count: 1.0, mean: 0.0 }
+  Objective { erases: instant, writes: instant, transfers: Series(by_length(transfers)) }
+}
+
 // Each model starts at the logs' average.
 pub fn Objective.start(self) -> Model {
   Model {

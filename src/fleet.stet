@@ -1,0 +1,68 @@
+// A device's units, each with the model that predicts its updates.
+
+import ./descent { Fit }
+import ./devices { Positive }
+import ./logs { Samples, Tally }
+import ./model { Model }
+import ./objective { Objective }
+
+const min_own_lines = 10
+
+// Whether a unit's link model is fitted from its own lines, or is its device's.
+pub type Link = own | shared
+
+pub type Unit {
+  pub readonly name: Text,
+  pub readonly lines: Int,  // Its used link lines.
+  pub readonly link: Link,
+  pub readonly model: Model,
+  pub readonly is_settled: Bool,  // False if it has a fit of its own, whose steps ran out.
+}
+  claim @model.is_sound()
+
+// A loss that falls by no more than this part of itself has only been rounded differently.
+const loss_rounding = 1e-13
+
+// Descent often starts at the best fit, as it does for a link that never failed. Steps that only
+// gain by rounding are then dropped, or they'd decide the order of units that are equally slow.
+fn fit_link(transfers: Map<Positive, Tally>) -> Fit {
+  claim result.model.is_sound()
+
+  link = Objective.of_link(transfers)
+  found = descent.fit(link)
+  is_start_best = found.last_loss >= found.first_loss * (1.0 - loss_rounding)
+  if not is_start_best { return found }
+  Fit { ..found, model: link.start(), steps: 0, last_loss: found.first_loss }
+}
+
+// `pooled` is the device's model, which was fitted from all its lines.
+pub fn Unit.new(name: Str, transfers: Map<Positive, Tally>, pooled: Model) -> Unit {
+  proved require pooled.is_sound()
+
+  claim result.name == name and result.lines == transfers.values().sum(tally => tally.count)
+  claim (result.link == :own) == (result.lines >= 10)
+  claim identical(result.model.erase, pooled.erase) and identical(result.model.write, pooled.write)
+  claim if result.link == :own {
+    own = fit_link(transfers)
+    identical(result.model.hazard, own.model.hazard) and result.is_settled == own.is_settled
+  } else {
+    identical(result.model.hazard, pooled.hazard) and result.is_settled
+  }
+
+  lines = transfers.values().sum(tally => tally.count)
+  if lines < min_own_lines {
+    return Unit { name, lines, link: :shared, model: pooled, is_settled: true }
+  }
+
+  own = fit_link(transfers)
+  fitted = Model { ..pooled, hazard: own.model.hazard }
+  Unit { name, lines, link: :own, model: fitted, is_settled: own.is_settled }
+}
+
+// The units are in order of name, so that a sum over them rounds the same way whatever order the
+// lines came in.
+pub fn units_of(samples: Samples, pooled: Model) -> List<Unit> {
+  proved require pooled.is_sound()
+
+  samples.units.keys().sorted().map(name => Unit(name, samples.units[name], pooled))
+}
