@@ -1,9 +1,9 @@
 // A device's units, each with the model that predicts its updates.
 
 import ./descent { Fit }
-import ./devices { Positive }
+import ./devices { Device, Positive }
 import ./logs { Samples, Tally }
-import ./model { Model }
+import ./model { ExpectedMicros, Model }
 import ./objective { Objective }
 
 const min_own_lines = 10
@@ -65,4 +65,40 @@ pub fn units_of(samples: Samples, pooled: Model) -> List<Unit> {
   proved require pooled.is_sound()
 
   samples.units.keys().sorted().map(name => Unit(name, samples.units[name], pooled))
+}
+
+// Which of a fleet's times the winner has the least of.
+pub type Goal = mean | slowest
+
+pub data Times { mean: ExpectedMicros, slowest: ExpectedMicros }
+
+pub fn Times.of_goal(self, goal: Goal) -> ExpectedMicros {
+  match goal {
+    :mean => @mean
+    :slowest => @slowest
+  }
+}
+
+// The units' expected update times at one chunk size.
+pub fn times(units: [Unit], device: Device, patch_bytes: Positive, chunk_bytes: Positive) -> Times {
+  // No unit is slower than the slowest time, and one is that slow.
+  claim every unit in units {
+    unit.model.update_micros(device, patch_bytes, chunk_bytes) <= result.slowest
+  }
+
+  claim units.is_empty() or any unit in units {
+    unit.model.update_micros(device, patch_bytes, chunk_bytes) == result.slowest
+  }
+
+  var mean = 0.0, fastest = F64.infinity(), slowest = 0.0
+  for unit in units {
+    micros = unit.model.update_micros(device, patch_bytes, chunk_bytes)
+    mean += micros / F64(units.size)  // The sum could overflow where the mean doesn't.
+    if micros < fastest { fastest = micros }
+    if micros > slowest { slowest = micros }
+  }
+
+  // Rounding can leave the mean just outside the units' times, which could show if they're all
+  // equal.
+  Times { mean: min(max(mean, fastest), slowest), slowest }
 }

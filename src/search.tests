@@ -1,4 +1,5 @@
 import random
+import ./helpers { tallies }
 import ./model { Line }
 
 fn device_with(page_bytes: Positive, buffer_bytes: Positive) -> Device {
@@ -100,4 +101,35 @@ test "on any link, a larger size only wins if it saves a chunk" (seed: u32) {
   update.fitted.hazard.per_unit = (10.0).pow(-25.0 * rng.float())
   winner = fastest_chunk(update.fitted, update.device, update.patch_bytes)
   expect winner == smallest_like(winner, update.device, update.patch_bytes)
+}
+
+// A unit with too few lines for a fit of its own, so that it keeps the model that it's given.
+fn unit_with(fitted: Model, lines: Int = 1) -> Unit {
+  Unit("soil/1", tallies([(1, lines, 0)]), fitted)
+}
+
+test "one poor link decides the slowest time, and has one share in the mean" {
+  device = device_with(100, 4099)
+  poor = unit_with(model_with(0.0005), each(1, 9))
+  units = List.filled(999, unit_with(model_with(1e-12))) + [poor]
+  expect best_for_fleet(units, :slowest, device, 1_000_000) == 1000
+  expect best_for_fleet(units, :mean, device, 1_000_000) == 4000
+  expect best_for_fleet([poor], each(Goal.all), device, 1_000_000) == 1000
+}
+
+test "a unit that can't be updated at any size gets the fleet one page" {
+  units = [unit_with(model_with(1e-12)), unit_with(model_with(1000.0))]
+  expect best_for_fleet(units, each(Goal.all), device_with(100, 4099), 1_000_000) == 100
+}
+
+test "for a fleet too, a larger size only wins if it saves a chunk" (seed: u32, goal: Goal) {
+  var rng = random.new(seed), units = List<Unit>()
+  Update { fitted, device, patch_bytes } = any_update(edit rng)
+  for _ in 0..rng.between(1, 9) {
+    per_unit = any_cost(edit rng, (10.0).pow(-25.0 * rng.float()))
+    units.push(unit_with(Model { ..fitted, hazard: Line { fixed: 0.001 + rng.float(), per_unit } }))
+  }
+
+  winner = best_for_fleet(units, goal, device, patch_bytes)
+  expect winner == smallest_like(winner, device, patch_bytes)
 }
