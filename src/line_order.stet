@@ -89,10 +89,17 @@ proof fn same_tuning(a: Samples, b: Samples, fit: Fit, device: Device, patch_byt
   }
 }
 
-proof fn same_outcome(a: Logs, b: Logs, name: Text, device: Device, patch_bytes: Positive) {
+proof fn same_outcome(
+  a: Logs,
+  b: Logs,
+  name: Text,
+  device: Device,
+  patch_bytes: Positive,
+  goal: Goal,
+) {
   require use_same_lines(a, b)
-  claim if outcome(a.samples, name, device, patch_bytes) returns x
-      and outcome(b.samples, name, device, patch_bytes) returns y {
+  claim if outcome(a.samples, name, device, patch_bytes, goal) returns x
+      and outcome(b.samples, name, device, patch_bytes, goal) returns y {
     x.text == y.text and x.is_tuned == y.is_tuned
   }
 
@@ -100,55 +107,62 @@ proof fn same_outcome(a: Logs, b: Logs, name: Text, device: Device, patch_bytes:
   own_a = a.samples.get(name) else Samples {}
   own_b = b.samples.get(name) else Samples {}
   objective.same_objective(own_a, own_b)
-  if Objective(own_a) returns goal and descent.fit(goal) returns fit {
+  if Objective(own_a) returns whole and descent.fit(whole) returns fit {
     same_tuning(own_a, own_b, fit, device, patch_bytes)
   }
 }
 
-proof fn same_sections(a: Logs, b: Logs, patch_bytes: Positive) {
+proof fn same_sections(a: Logs, b: Logs, patch_bytes: Positive, goal: Goal) {
   require use_same_lines(a, b)
   require every name, device in a.devices {
-    outcome(a.samples, name, device, patch_bytes) returns _
-      and outcome(b.samples, name, device, patch_bytes) returns _
+    outcome(a.samples, name, device, patch_bytes, goal) returns _
+      and outcome(b.samples, name, device, patch_bytes, goal) returns _
   }
 
-  claim sections(a.samples, a.devices.entry_list(), patch_bytes)
-    == sections(b.samples, b.devices.entry_list(), patch_bytes)
+  claim sections(a.samples, a.devices.entry_list(), patch_bytes, goal)
+    == sections(b.samples, b.devices.entry_list(), patch_bytes, goal)
 
   listed = a.devices.entry_list()
   prove every device in listed {
-    outcome(a.samples, device.key, device.value, patch_bytes).text
-      == outcome(b.samples, device.key, device.value, patch_bytes).text
+    outcome(a.samples, device.key, device.value, patch_bytes, goal).text
+      == outcome(b.samples, device.key, device.value, patch_bytes, goal).text
   } by {
-    same_outcome(a, b, device.key, device.value, patch_bytes)
+    same_outcome(a, b, device.key, device.value, patch_bytes, goal)
   }
 
-  prove sections(a.samples, listed, patch_bytes) == sections(b.samples, listed, patch_bytes)
+  prove sections(a.samples, listed, patch_bytes, goal)
+    == sections(b.samples, listed, patch_bytes, goal)
 }
 
 // Two runs that read the same lines, in any order, print the same report.
-pub proof fn order_is_ignored(a: Logs, b: Logs, patch_bytes: Positive) {
+pub proof fn order_is_ignored(a: Logs, b: Logs, patch_bytes: Positive, goal: Goal) {
   require identical(a.devices, b.devices), is_permutation(a.lines, b.lines)
   require every name, device in a.devices {
-    outcome(a.samples, name, device, patch_bytes) returns _
-      and outcome(b.samples, name, device, patch_bytes) returns _
+    outcome(a.samples, name, device, patch_bytes, goal) returns _
+      and outcome(b.samples, name, device, patch_bytes, goal) returns _
   }
 
-  claim whole_text(a, patch_bytes) == whole_text(b, patch_bytes)
+  claim whole_text(a, patch_bytes, goal) == whole_text(b, patch_bytes, goal)
 
   same_counts(a, b)
-  same_sections(a, b, patch_bytes)
+  same_sections(a, b, patch_bytes, goal)
 }
 
 // A line that's rejected, wherever it comes, adds 1 to its reason's count and changes nothing else.
-pub proof fn rejected_line_is_only_counted(a: Logs, b: Logs, at: Size, patch_bytes: Positive) {
+pub proof fn rejected_line_is_only_counted(
+  a: Logs,
+  b: Logs,
+  at: Size,
+  patch_bytes: Positive,
+  goal: Goal,
+) {
   require identical(a.devices, b.devices),
     at < a.lines.size,
     identical(b.lines, a.lines.without(at))
   require log_rules.rejection(a.lines[at], a.devices) is not none
   require every name, device in a.devices {
-    outcome(a.samples, name, device, patch_bytes) returns _
-      and outcome(b.samples, name, device, patch_bytes) returns _
+    outcome(a.samples, name, device, patch_bytes, goal) returns _
+      and outcome(b.samples, name, device, patch_bytes, goal) returns _
   }
 
   claim a.used == b.used
@@ -157,11 +171,11 @@ pub proof fn rejected_line_is_only_counted(a: Logs, b: Logs, at: Size, patch_byt
       == b.rejected(reason) + Int(log_rules.rejection(a.lines[at], a.devices) == reason)
   }
 
-  claim sections(a.samples, a.devices.entry_list(), patch_bytes)
-    == sections(b.samples, b.devices.entry_list(), patch_bytes)
+  claim sections(a.samples, a.devices.entry_list(), patch_bytes, goal)
+    == sections(b.samples, b.devices.entry_list(), patch_bytes, goal)
 
   // The rejected line was never among the used ones, which are all that a device's section reads.
   prove identical(used_lines(a), used_lines(b))
 
-  same_sections(a, b, patch_bytes)
+  same_sections(a, b, patch_bytes, goal)
 }

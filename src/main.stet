@@ -1,8 +1,9 @@
-// chunk-tuner --devices FILE --patch-bytes N [LOG...]
+// chunk-tuner --devices FILE --patch-bytes N [--goal mean|slowest] [LOG...]
 
 import cli
 import io
 import ./devices { Device, Positive }
+import ./fleet { Goal }
 import ./line_endings
 import ./logs { Logs }
 import ./report
@@ -15,11 +16,12 @@ import ./report
 data Options {
   devices: cli.File,           // the device list
   patch_bytes: PatchBytes,     // the size of the update
+  goal: Goal = :mean,          // which of a fleet's times to make least
   logs: List<cli.FileOrDash>,  // the logs, or standard input if there are none
 }
 
 Options is cli.Cli {
-  devices as "--devices FILE", patch_bytes as "--patch-bytes N", logs as "LOG"
+  devices as "--devices FILE", patch_bytes as "--patch-bytes N", goal as "--goal", logs as "LOG"
 }
 
 type PatchBytes = Int where it >= 1, "must be at least 1"
@@ -58,12 +60,12 @@ fn read_inputs(options: Options) -> Logs {
 }
 
 // Returns whether every device was tuned.
-fn print_report(read: Logs, patch_bytes: Positive) -> Bool {
+fn print_report(read: Logs, patch_bytes: Positive, goal: Goal) -> Bool {
   // Each device is printed once, in the list's order, with its own outcome under its own heading.
-  claim if succeeds { io.printed() == report.whole_text(read, patch_bytes) }
+  claim if succeeds { io.printed() == report.whole_text(read, patch_bytes, goal) }
   claim if succeeds {
     result == every name, device in read.devices {
-      report.outcome(read.samples, name, device, patch_bytes).is_tuned
+      report.outcome(read.samples, name, device, patch_bytes, goal).is_tuned
     }
   }
 
@@ -72,12 +74,13 @@ fn print_report(read: Logs, patch_bytes: Positive) -> Bool {
   listed = read.devices.entry_list()
   for done, device in listed {
     invariant io.printed()
-      == report.line_counts(read).bytes + report.sections(read.samples, listed[..done], patch_bytes)
+      == report.line_counts(read).bytes
+        + report.sections(read.samples, listed[..done], patch_bytes, goal)
     invariant is_complete == every earlier in listed[..done] {
-      report.outcome(read.samples, earlier.key, earlier.value, patch_bytes).is_tuned
+      report.outcome(read.samples, earlier.key, earlier.value, patch_bytes, goal).is_tuned
     }
 
-    outcome = report.outcome(read.samples, device.key, device.value, patch_bytes)
+    outcome = report.outcome(read.samples, device.key, device.value, patch_bytes, goal)
     io.write_stdout(report.heading(device.key, device.value))
     io.write_stdout(outcome.text)
     if not outcome.is_tuned { is_complete = false }
@@ -87,11 +90,11 @@ fn print_report(read: Logs, patch_bytes: Positive) -> Bool {
 }
 
 fn main() -> u8 {
-  // The one report is for the logs that were read, and for the patch size that was asked for.
+  // The one report is for the logs that were read, and for the patch and goal that were asked for.
   claim print_report.calls.size <= 1
-  claim before print_report(printed, patch_bytes) {
+  claim before print_report(printed, patch_bytes, goal) {
     any read_inputs(asked) returned found {
-      identical(printed, found) and patch_bytes == asked.patch_bytes
+      identical(printed, found) and patch_bytes == asked.patch_bytes and goal == asked.goal
     }
   }
 
@@ -99,7 +102,7 @@ fn main() -> u8 {
 
   options = cli.read<Options>("chunk-tuner") catch e { return cli.report(e) }
   read = read_inputs(options) catch e { return io.report(2, "chunk-tuner: {e.message}") }
-  is_complete = print_report(read, options.patch_bytes) catch e {
+  is_complete = print_report(read, options.patch_bytes, options.goal) catch e {
     return io.report(3, "chunk-tuner: the output is incomplete: {e}")
   }
 

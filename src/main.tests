@@ -176,7 +176,7 @@ test "any usable logs settle on a winner" (first: Record, others: List<Record>) 
 }
 
 // The names are alike and the hardware isn't, so that a mix-up shows.
-const fleet: [Str] = [
+const alike_devices: [Str] = [
   "soil 256 1900 50000 30000",
   "Soil 100 1800 9600 5000",
   "soil2 512 4096 250000 90000",
@@ -227,7 +227,7 @@ test "each device in a mixed log gets the winner that its own lines give" (seed:
   var rng = random.new(seed)
   with_tool(() => {
     var mixed: List<Text> = bad_lines.map(line => "{line}"), sections = ""
-    for listed in fleet {
+    for listed in alike_devices {
       name = listed.cut(' ').0
       own = noisy_lines(edit rng, name)
       write_file("devices", listed)
@@ -238,7 +238,7 @@ test "each device in a mixed log gets the winner that its own lines give" (seed:
     }
 
     rng.shuffle(edit mixed)
-    write_file("devices", fleet.join("\n"))
+    write_file("devices", alike_devices.join("\n"))
     output = run_command(tune, input: mixed.join("\n"))
     expect output.exit_code == 0
     expect output.stdout
@@ -251,9 +251,9 @@ test "each device in a mixed log gets the winner that its own lines give" (seed:
 test "the report is the same however the lines are shuffled and split" (seed: u32) with scenarios {
   var rng = random.new(seed)
   var lines: List<Text> = bad_lines.map(line => "{line}") + ["", "# a comment"]
-  for listed in fleet { lines.append(noisy_lines(edit rng, listed.cut(' ').0)) }
+  for listed in alike_devices { lines.append(noisy_lines(edit rng, listed.cut(' ').0)) }
   with_tool(() => {
-    write_file("devices", fleet.join("\n"))
+    write_file("devices", alike_devices.join("\n"))
     expected = run_command(tune, input: lines.join("\n"))
     rng.shuffle(edit lines)
     first = rng.below(lines.size + 1)
@@ -428,9 +428,9 @@ test "the report and its messages are the same whichever way the lines end" (see
     with scenarios {
   var rng = random.new(seed)
   skipped: List<Text> = ["", "", " ", "# a comment"]
-  var listed = skipped + fleet.map(line => "{line}")
+  var listed = skipped + alike_devices.map(line => "{line}")
   var lines = skipped + bad_lines.map(line => "{line}")
-  for device in fleet { lines.append(noisy_lines(edit rng, device.cut(' ').0)) }
+  for device in alike_devices { lines.append(noisy_lines(edit rng, device.cut(' ').0)) }
   if rng.chance(0.2) { listed.push("a mistake") }
   rng.shuffle(edit listed)
   rng.shuffle(edit lines)
@@ -554,5 +554,133 @@ test "the warnings of odd lines come in order" with scenarios {
       warning: {few_lines}
 
       """)
+  })
+}
+
+const fleet_device = "soil 512 2048 50000 120000\n"
+
+fn flash_of(name: Str) -> Text {
+  """
+    {name} erase 512 22700
+    {name} erase 2048 85500
+    {name} write 512 3060
+    {name} write 2048 11000
+
+    """
+}
+
+// Each row is a length, and how many chunks of it were delivered and lost.
+fn link_of(name: Str, rows: [(Int, Size, Size)]) -> Text {
+  rows
+    .map(((bytes, delivered, lost)) => attempts(bytes, delivered, lost))
+    .join("")
+    .replace("soil", name)
+}
+
+fn run_fleet(options: Str, log: Str, listed: Str = fleet_device) -> CommandResult {
+  write_file("devices", listed)
+  run_command("--devices devices {options}", input: log)
+}
+
+fn three_units() -> Text {
+  flash_of("soil/1")
+    + link_of("soil/1", [(512, 19, 1), (2048, 18, 2)])
+    + link_of("soil/2", [(512, 9, 1), (2048, 8, 2)])
+    + link_of("soil/17", [(512, 4, 2), (2048, 1, 5)])
+}
+
+test "a fleet gets the size with the least mean time" with scenarios {
+  with_tool(() => {
+    output = run_fleet("--patch-bytes 20000", three_units())
+    expect output.exit_code == 0 and output.stderr == ""
+    expect output.stdout == """
+      log lines: 76 used, 0 rejected (0 negative duration, 0 unknown device, 0 malformed, 0 out of range)
+
+      device soil: 512-byte pages, 2048-byte buffer
+      fit:   6 steps, loss 2.9169 -> 2.50318
+      erase: 1766.67 us + 20933.3 us per page
+      write: 413.333 us + 5.16927 us per byte
+      link:  P(lost) = 1 - exp(-(0.0676394 + 0.000109677 per byte))
+
+      pages  bytes  mean time  slowest time
+          1    512   10.951 s      13.202 s
+          2   1024    9.448 s      13.712 s  *
+          3   1536   10.276 s      17.545 s
+          4   2048   11.891 s      23.230 s
+
+         unit  lines  link  P(lost)      time  best bytes  best time
+      soil/17     12   own   56.52%  13.712 s         512   13.202 s
+       soil/2     20   own   15.20%   7.580 s        2048    6.546 s
+       soil/1     40   own    7.75%   7.051 s        2048    5.898 s
+
+      winner: 1024 bytes (2 pages), mean time 9.448 s, slowest time 13.712 s
+
+      """
+  })
+}
+
+test "the goal may be the least slowest time" with scenarios {
+  with_tool(() => {
+    output = run_fleet("--patch-bytes 20000 --goal slowest", three_units())
+    expect output.exit_code == 0
+    expect output.stdout.ends_with("""
+      pages  bytes  mean time  slowest time
+          1    512   10.951 s      13.202 s  *
+          2   1024    9.448 s      13.712 s
+          3   1536   10.276 s      17.545 s
+          4   2048   11.891 s      23.230 s
+
+         unit  lines  link  P(lost)      time  best bytes  best time
+      soil/17     12   own   34.62%  13.202 s         512   13.202 s
+       soil/2     20   own   11.90%  10.104 s        2048    6.546 s
+       soil/1     40   own    6.10%   9.545 s        2048    5.898 s
+
+      winner: 512 bytes (1 page), mean time 10.951 s, slowest time 13.202 s
+
+      """)
+  })
+}
+
+test "any other goal is a bad option" with scenarios {
+  with_tool(() => {
+    output = run_fleet("--patch-bytes 20000 --goal median", three_units())
+    expect output.exit_code == 2 and output.stdout == "" and output.stderr.contains("goal")
+  })
+}
+
+test "units with under 10 used link lines share the device's link model" with scenarios {
+  log = flash_of("soil/bench")
+    + link_of("soil/2", [(512, 3, 1), (2048, 2, 3), (4096, 1, 0)])
+    + link_of("soil/3", [(512, 4, 1), (2048, 2, 3)])
+    + link_of("soil/10", [(1024, 1, 0)])
+    + link_of("soil", [(512, 2, 0)])
+  with_tool(() => {
+    output = run_fleet("--patch-bytes 20000 --goal mean", log)
+    expect output.exit_code == 0 and output.stderr.contains("out of range")
+    expect output.stdout == """
+      log lines: 26 used, 1 rejected (0 negative duration, 0 unknown device, 0 malformed, 1 out of range)
+
+      device soil: 512-byte pages, 2048-byte buffer
+      fit:   5 steps, loss 2.11032 -> 1.55406
+      erase: 1766.67 us + 20933.3 us per page
+      write: 413.333 us + 5.16927 us per byte
+      link:  P(lost) = 1 - exp(-(0 + 0.000414802 per byte))
+
+      pages  bytes  mean time  slowest time
+          1    512   11.008 s      11.352 s
+          2   1024    9.589 s       9.883 s  *
+          3   1536   10.194 s      10.507 s
+          4   2048   11.210 s      11.555 s
+
+         unit  lines    link  P(lost)     time  best bytes  best time
+       soil/3     10     own   37.49%  9.883 s        1024    9.883 s
+         soil      2  shared   34.61%  9.491 s        1024    9.491 s
+      soil/10      1  shared   34.61%  9.491 s        1024    9.491 s
+       soil/2      9  shared   34.61%  9.491 s        1024    9.491 s
+
+      winner: 1024 bytes (2 pages), mean time 9.589 s, slowest time 9.883 s
+      warning: apart from the commonest length, there are fewer than 30 link lines
+
+      """
   })
 }

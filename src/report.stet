@@ -1,11 +1,12 @@
 // The text that the tool prints.
 
-part line_order
+part fleet_report, line_order
 
 import printf
 import unicode
 import ./descent { Fit }
 import ./devices { Device, Positive }
+import ./fleet { Goal, Times, Unit }
 import ./log_rules { Kind }
 import ./logs { Logs, Rejection, Samples, Tally }
 import ./model { ExpectedMicros, Line, Model, Probability }
@@ -99,9 +100,7 @@ fn candidate_rows(
   rows
 }
 
-fn aligned(rows: [List<Text>]) -> Text {
-  unicode.format_table(rows, [:right, :right, :right, :right])
-}
+fn aligned(rows: [List<Text>]) -> Text { unicode.format_table(rows, [:right; 7]) }
 
 fn winner_line(fitted: Model, device: Device, patch_bytes: Positive, winner: Positive) -> Text {
   proved require fitted.is_sound() and winner % device.page_bytes == 0
@@ -246,6 +245,7 @@ pub fn outcome(
   name: Str,
   device: Device,
   patch_bytes: Positive,
+  goal: Goal,
 ) -> Outcome {
   // A device is tuned if it has lines of each kind, and from its own lines alone.
   claim result.is_tuned
@@ -255,30 +255,43 @@ pub fn outcome(
       and own.transfers.size > 0)
   claim if result.is_tuned {
     by_name.get(name) is some(own)
-      and result.text == tuning(own, descent.fit(Objective(own)), device, patch_bytes)
+      and result.text
+        == if own.units.is_empty() {
+          tuning(own, descent.fit(Objective(own)), device, patch_bytes)
+        } else {
+          fleet_tuning(own, descent.fit(Objective(own)), device, patch_bytes, goal)
+        }
   }
 
   samples = by_name.get(name) else Samples {}
-  goal = Objective(samples) catch kind {
+  whole = Objective(samples) catch kind {
     text = "not tuned: the logs have no usable {kind.name} line for it\n"
     return Outcome { text, is_tuned: false }
   }
 
-  Outcome { text: tuning(samples, descent.fit(goal), device, patch_bytes), is_tuned: true }
+  fit = descent.fit(whole)
+  text = if samples.units.is_empty() {
+    tuning(samples, fit, device, patch_bytes)
+  } else {
+    fleet_tuning(samples, fit, device, patch_bytes, goal)
+  }
+
+  Outcome { text, is_tuned: true }
 }
 
 pub spec fn sections(
   by_name: Map<Text, Samples>,
   listed: [MapEntry<Text, Device>],
   patch_bytes: Positive,
+  goal: Goal,
 ) -> [u8] {
   listed.flat_map(device => {
     heading(device.key, device.value).bytes
-      + outcome(by_name, device.key, device.value, patch_bytes).text
+      + outcome(by_name, device.key, device.value, patch_bytes, goal).text
   })
 }
 
 // All that the tool prints to standard output.
-pub spec fn whole_text(read: Logs, patch_bytes: Positive) -> [u8] {
-  line_counts(read).bytes + sections(read.samples, read.devices.entry_list(), patch_bytes)
+pub spec fn whole_text(read: Logs, patch_bytes: Positive, goal: Goal) -> [u8] {
+  line_counts(read).bytes + sections(read.samples, read.devices.entry_list(), patch_bytes, goal)
 }

@@ -1,0 +1,153 @@
+// What's printed for a device whose link lines name units.
+
+part of report
+
+fn fleet_row(
+  units: [Unit],
+  device: Device,
+  patch_bytes: Positive,
+  pages: Positive,
+  winner: Positive,
+) -> List<Text> {
+  // A row has its own size's times, and a star only if that size is the winner.
+  spec size = pages * device.page_bytes
+  claim result.size == if size == winner { 5 } else { 4 }
+  claim result[0] == signed_decimal(pages) and result[1] == signed_decimal(size)
+  claim result[2] == seconds(fleet.times(units, device, patch_bytes, size).mean)
+  claim result[3] == seconds(fleet.times(units, device, patch_bytes, size).slowest)
+  claim if size == winner { result[4] == "*" }
+
+  bytes = pages * device.page_bytes
+  Times { mean, slowest } = fleet.times(units, device, patch_bytes, bytes)
+  var row: List<Text> = ["{pages}", "{bytes}", seconds(mean), seconds(slowest)]
+  if bytes == winner { row.push("*") }
+  row
+}
+
+fn fleet_rows(
+  units: [Unit],
+  device: Device,
+  patch_bytes: Positive,
+  winner: Positive,
+) -> List<List<Text>> {
+  // Below the headings, there's a row for each candidate, in order.
+  claim result.size == 1 + search.max_pages(device, patch_bytes)
+  claim every pages in 1..result.size {
+    result[pages] == fleet_row(units, device, patch_bytes, pages, winner)
+  }
+
+  var rows: List<List<Text>> = [["pages", "bytes", "mean time", "slowest time"]]
+  for done in 0..search.max_pages(device, patch_bytes) {
+    rows.push(fleet_row(units, device, patch_bytes, done + 1, winner))
+  }
+
+  rows
+}
+
+fn unit_row(unit: Unit, device: Device, patch_bytes: Positive, winner: Positive) -> List<Text> {
+  // A row has its own unit's figures, at the fleet's winner and then at its own.
+  spec fastest = search.fastest_chunk(unit.model, device, patch_bytes)
+  claim result.size == 7
+  claim result[0] == printf.replace_control_chars(unit.name)
+  claim result[1] == signed_decimal(unit.lines) and result[2] == unit.link.name
+  claim result[3] == percent(unit.model.failure_probability(min(winner, patch_bytes)))
+  claim result[4] == seconds(unit.model.update_micros(device, patch_bytes, winner))
+  claim result[5] == signed_decimal(fastest)
+  claim result[6] == seconds(unit.model.update_micros(device, patch_bytes, fastest))
+
+  best = search.fastest_chunk(unit.model, device, patch_bytes)
+  [
+    printf.replace_control_chars(unit.name),
+    "{unit.lines}",
+    unit.link.name,
+    percent(unit.model.failure_probability(min(winner, patch_bytes))),
+    seconds(unit.model.update_micros(device, patch_bytes, winner)),
+    "{best}",
+    seconds(unit.model.update_micros(device, patch_bytes, best)),
+  ]
+}
+
+// The sort is stable, so equals stay in order of name.
+fn slowest_first(
+  units: [Unit],
+  device: Device,
+  patch_bytes: Positive,
+  winner: Positive,
+) -> List<Unit> {
+  claim is_permutation(result, units)
+
+  units.sorted_by(unit => -unit.model.update_micros(device, patch_bytes, winner))
+}
+
+fn unit_rows(
+  ranked: [Unit],
+  device: Device,
+  patch_bytes: Positive,
+  winner: Positive,
+) -> List<List<Text>> {
+  // Below the headings, there's a row for each unit, in order.
+  claim result.size == 1 + ranked.size
+  claim every at in 1..result.size {
+    result[at] == unit_row(ranked[at - 1], device, patch_bytes, winner)
+  }
+
+  var rows: List<List<Text>> = [
+    ["unit", "lines", "link", "P(lost)", "time", "best bytes", "best time"],
+  ]
+
+  for unit in ranked { rows.push(unit_row(unit, device, patch_bytes, winner)) }
+  rows
+}
+
+fn fleet_winner_line(times: Times, device: Device, winner: Positive) -> Text {
+  proved require winner % device.page_bytes == 0
+  claim result
+    == "winner: ".bytes
+      + signed_decimal(winner)
+      + " bytes ("
+      + (winner / device.page_bytes).with_noun("page", "pages")
+      + "), mean time "
+      + seconds(times.mean)
+      + ", slowest time "
+      + seconds(times.slowest)
+      + "\n"
+
+  pages = device.pages_for(winner).with_noun("page", "pages")
+  mean = seconds(times.mean)
+  slowest = seconds(times.slowest)
+  "winner: {winner} bytes ({pages}), mean time {mean}, slowest time {slowest}\n"
+}
+
+// Returns a device's parameters, its candidates, its units, the winner and any warnings.
+fn fleet_tuning(
+  samples: Samples,
+  fit: Fit,
+  device: Device,
+  patch_bytes: Positive,
+  goal: Goal,
+) -> Text {
+  proved require fit.model.is_sound()
+
+  // Both tables and the winner's line are for the same units, and the size that the search found.
+  spec all = fleet.units_of(samples, fit.model)
+  spec best = search.best_for_fleet(all, goal, device, patch_bytes)
+  claim result == concat([
+    parameters(fit),
+    "\n",
+    aligned(fleet_rows(all, device, patch_bytes, best)),
+    "\n",
+    aligned(unit_rows(slowest_first(all, device, patch_bytes, best), device, patch_bytes, best)),
+    "\n",
+    fleet_winner_line(fleet.times(all, device, patch_bytes, best), device, best),
+    warning_lines(warnings(samples, fit, min(best, patch_bytes))),
+  ])
+
+  units = fleet.units_of(samples, fit.model)
+  winner = search.best_for_fleet(units, goal, device, patch_bytes)
+  candidates = aligned(fleet_rows(units, device, patch_bytes, winner))
+  ranked = slowest_first(units, device, patch_bytes, winner)
+  by_unit = aligned(unit_rows(ranked, device, patch_bytes, winner))
+  verdict = fleet_winner_line(fleet.times(units, device, patch_bytes, winner), device, winner)
+  doubts = warning_lines(warnings(samples, fit, min(winner, patch_bytes)))
+  "{parameters(fit)}\n{candidates}\n{by_unit}\n{verdict}{doubts}"
+}
