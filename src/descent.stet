@@ -11,6 +11,8 @@ pub data Fit {
   is_settled: Bool,  // False if the steps ran out while the loss was still falling.
 }
 
+pub const step_limit = 1000
+
 // Halving a step this often makes it too short to change the loss.
 const max_halvings = 80
 
@@ -36,7 +38,7 @@ spec fn after_steps(goal: Objective, start: Model, steps: Int) -> Model {
   step(goal, last) else last
 }
 
-pub fn fit(goal: Objective, max_steps: Size = 1000) -> Fit {
+pub fn fit(goal: Objective, max_steps: Size = step_limit) -> Fit {
   claim identical(result.model, goal.start()) or goal.loss(result.model) < goal.loss(goal.start())
 
   // The model is reached by steps alone, and each of them lowered the loss.

@@ -11,12 +11,29 @@ const min_own_lines = 10
 // Whether a unit's link model is fitted from its own lines, or is its device's.
 pub type Link = own | shared
 
+// What a unit's link lines hold, as far as the warnings ask.
+pub data LinkCoverage { shortest: Positive, longest: Positive, is_all_lost: Bool }
+
+fn LinkCoverage.new(transfers: Map<Positive, Tally>) -> LinkCoverage {
+  claim transfers.has(result.shortest) and transfers.has(result.longest)
+  claim every bytes, _ in transfers { result.shortest <= bytes <= result.longest }
+  claim result.is_all_lost == every _, tally in transfers { tally.total == tally.count }
+
+  lengths = transfers.keys()
+  LinkCoverage {
+    shortest: lengths.min() else panic("a unit has a link line"),
+    longest: lengths.max() else panic("a unit has a link line"),
+    is_all_lost: transfers.all((_, tally) => tally.total == tally.count),
+  }
+}
+
 pub type Unit {
   pub readonly name: Text,
   pub readonly lines: Int,  // Its used link lines.
   pub readonly link: Link,
   pub readonly model: Model,
   pub readonly is_settled: Bool,  // False if it has a fit of its own, whose steps ran out.
+  pub readonly coverage: LinkCoverage,
 }
   claim @model.is_sound()
 
@@ -25,38 +42,44 @@ const loss_rounding = 1e-13
 
 // Descent often starts at the best fit, as it does for a link that never failed. Steps that only
 // gain by rounding are then dropped, or they'd decide the order of units that are equally slow.
-fn fit_link(transfers: Map<Positive, Tally>) -> Fit {
+fn fit_link(transfers: Map<Positive, Tally>, max_steps: Size) -> Fit {
   claim result.model.is_sound()
 
   link = Objective.of_link(transfers)
-  found = descent.fit(link)
+  found = descent.fit(link, max_steps)
   is_start_best = found.last_loss >= found.first_loss * (1.0 - loss_rounding)
   if not is_start_best { return found }
   Fit { ..found, model: link.start(), steps: 0, last_loss: found.first_loss }
 }
 
 // `pooled` is the device's model, which was fitted from all its lines.
-pub fn Unit.new(name: Str, transfers: Map<Positive, Tally>, pooled: Model) -> Unit {
+pub fn Unit.new(
+  name: Str,
+  transfers: Map<Positive, Tally>,
+  pooled: Model,
+  max_steps: Size = descent.step_limit,
+) -> Unit {
   proved require pooled.is_sound()
 
   claim result.name == name and result.lines == transfers.values().sum(tally => tally.count)
   claim (result.link == :own) == (result.lines >= 10)
   claim identical(result.model.erase, pooled.erase) and identical(result.model.write, pooled.write)
   claim if result.link == :own {
-    own = fit_link(transfers)
+    own = fit_link(transfers, max_steps)
     identical(result.model.hazard, own.model.hazard) and result.is_settled == own.is_settled
   } else {
     identical(result.model.hazard, pooled.hazard) and result.is_settled
   }
 
   lines = transfers.values().sum(tally => tally.count)
+  coverage = LinkCoverage(transfers)
   if lines < min_own_lines {
-    return Unit { name, lines, link: :shared, model: pooled, is_settled: true }
+    return Unit { name, lines, link: :shared, model: pooled, is_settled: true, coverage }
   }
 
-  own = fit_link(transfers)
+  own = fit_link(transfers, max_steps)
   fitted = Model { ..pooled, hazard: own.model.hazard }
-  Unit { name, lines, link: :own, model: fitted, is_settled: own.is_settled }
+  Unit { name, lines, link: :own, model: fitted, is_settled: own.is_settled, coverage }
 }
 
 // The units are in order of name, so that a sum over them rounds the same way whatever order the

@@ -118,6 +118,36 @@ fn fleet_winner_line(times: Times, device: Device, winner: Positive) -> Text {
   "winner: {winner} bytes ({pages}), mean time {mean}, slowest time {slowest}\n"
 }
 
+// A shared unit isn't counted, since its model doesn't come from just its own lines.
+fn unit_warnings(units: [Unit], sent_bytes: Positive) -> List<Text> {
+  dead = units.count(unit => unit.link == :own and unit.coverage.is_all_lost)
+  outside = units.count(unit => {
+    unit.link == :own and not (unit.coverage.shortest <= sent_bytes <= unit.coverage.longest)
+  })
+
+  var found = List<Text>()
+  if dead > 0 {
+    found.push("for {dead} of {units.size} units, every logged chunk was lost")
+  }
+
+  if outside > 0 {
+    found.push(
+      "for {outside} of {units.size} units, the winner is outside the lengths in the link lines"
+    )
+  }
+
+  found
+}
+
+// The reasons to doubt a fleet's winner.
+fn fleet_warnings(samples: Samples, fit: Fit, units: [Unit], sent_bytes: Positive) -> List<Text> {
+  claim (fit.is_settled and every unit in units { unit.is_settled }) or result.has(unsettled)
+  claim names_odd_lines(result, samples)
+
+  is_settled = fit.is_settled and units.all(unit => unit.is_settled)
+  warnings(samples, Fit { ..fit, is_settled }, sent_bytes) + unit_warnings(units, sent_bytes)
+}
+
 // Returns a device's parameters, its candidates, its units, the winner and any warnings.
 fn fleet_tuning(
   samples: Samples,
@@ -139,7 +169,7 @@ fn fleet_tuning(
     aligned(unit_rows(slowest_first(all, device, patch_bytes, best), device, patch_bytes, best)),
     "\n",
     fleet_winner_line(fleet.times(all, device, patch_bytes, best), device, best),
-    warning_lines(warnings(samples, fit, min(best, patch_bytes))),
+    warning_lines(fleet_warnings(samples, fit, all, min(best, patch_bytes))),
   ])
 
   units = fleet.units_of(samples, fit.model)
@@ -148,6 +178,6 @@ fn fleet_tuning(
   ranked = slowest_first(units, device, patch_bytes, winner)
   by_unit = aligned(unit_rows(ranked, device, patch_bytes, winner))
   verdict = fleet_winner_line(fleet.times(units, device, patch_bytes, winner), device, winner)
-  doubts = warning_lines(warnings(samples, fit, min(winner, patch_bytes)))
+  doubts = warning_lines(fleet_warnings(samples, fit, units, min(winner, patch_bytes)))
   "{parameters(fit)}\n{candidates}\n{by_unit}\n{verdict}{doubts}"
 }

@@ -684,3 +684,152 @@ test "units with under 10 used link lines share the device's link model" with sc
       """
   })
 }
+
+test "a dead unit decides the winner, and only own units are counted in the warnings"
+    with scenarios {
+  log = flash_of("soil")
+    + link_of("soil/a", [(512, 0, 10)])
+    + link_of("soil/b", [(1024, 9, 1), (2048, 8, 2)])
+    + link_of("soil/c", [(2048, 10, 1)])
+    + link_of("soil/d", [(2048, 0, 2)])
+  with_tool(() => {
+    output = run_fleet("--patch-bytes 1000", log)
+    expect output.exit_code == 0
+    expect output.stdout == """
+      log lines: 47 used, 0 rejected (0 negative duration, 0 unknown device, 0 malformed, 0 out of range)
+
+      device soil: 512-byte pages, 2048-byte buffer
+      fit:   1 step, loss 2.09206 -> 1.76417
+      erase: 1766.67 us + 20933.3 us per page
+      write: 413.333 us + 5.16927 us per byte
+      link:  P(lost) = 1 - exp(-(0.470004 + 0 per byte))
+
+      pages  bytes  mean time  slowest time
+          1    512    2.475 s       8.264 s  *
+          2   1024   29.625 s     117.290 s
+
+        unit  lines    link  P(lost)     time  best bytes  best time
+      soil/a     10     own   95.45%  8.264 s         512    8.264 s
+      soil/d      2  shared   37.50%  0.691 s        1024    0.497 s
+      soil/b     20     own    6.72%  0.480 s        1024    0.366 s
+      soil/c     11     own    3.28%  0.465 s        1024    0.348 s
+
+      winner: 512 bytes (1 page), mean time 2.475 s, slowest time 8.264 s
+      warning: apart from the commonest length, there are fewer than 30 link lines
+      warning: for 1 of 4 units, every logged chunk was lost
+      warning: for 2 of 4 units, the winner is outside the lengths in the link lines
+
+      """
+  })
+}
+
+test "a winner above the patch's size is judged by the patch's" with scenarios {
+  log = flash_of("soil")
+    + link_of("soil/1", [(512, 9, 1), (2048, 7, 3)])
+    + link_of("soil/2", [(1024, 6, 4)])
+  with_tool(() => {
+    output = run_fleet("--patch-bytes 700 --goal slowest", log)
+    expect output.exit_code == 0
+    expect output.stdout.ends_with("""
+      pages  bytes  mean time  slowest time
+          1    512    0.459 s       0.478 s
+          2   1024    0.350 s       0.380 s  *
+
+        unit  lines  link  P(lost)     time  best bytes  best time
+      soil/2     10   own   30.21%  0.380 s        1024    0.380 s
+      soil/1     20   own   14.49%  0.319 s        1024    0.319 s
+
+      winner: 1024 bytes (2 pages), mean time 0.350 s, slowest time 0.380 s
+      warning: apart from the commonest length, there are fewer than 30 link lines
+      warning: for 1 of 2 units, the winner is outside the lengths in the link lines
+
+      """)
+  })
+}
+
+test "of sizes that are equal for a fleet, the smallest wins" with scenarios {
+  log = flash_of("soil")
+    + link_of("soil/1", [(512, 7, 3), (4096, 9, 1)])
+    + link_of("soil/2", [(512, 5, 5), (4096, 6, 4)])
+  with_tool(() => {
+    output = run_fleet("--patch-bytes 4700", log, example_device)
+    expect output.exit_code == 0
+    expect output.stdout.ends_with("""
+      pages  bytes  mean time  slowest time
+          1    512    3.280 s       3.820 s
+          2   1024    2.339 s       2.713 s
+          3   1536    2.151 s       2.492 s
+          4   2048    1.963 s       2.271 s
+          5   2560    1.775 s       2.049 s  *
+          6   3072    1.775 s       2.049 s
+          7   3584    1.775 s       2.049 s
+          8   4096    1.775 s       2.049 s
+
+        unit  lines  link  P(lost)     time  best bytes  best time
+      soil/2     20   own   45.24%  2.049 s        2560    2.049 s
+      soil/1     20   own   21.43%  1.501 s        2560    1.501 s
+
+      winner: 2560 bytes (5 pages), mean time 1.775 s, slowest time 2.049 s
+      warning: apart from the commonest length, there are fewer than 30 link lines
+
+      """)
+  })
+}
+
+test "a device with no other unit than its name, or that can't be tuned, isn't a fleet"
+    with scenarios {
+  log = flash_of("soil/4")
+    + link_of("soil", [(512, 5, 1), (2048, 3, 2)])
+    + "soil/4 link 0 ok\nsoil/4 erase 512 -1\n"
+    + "soil/ link 512 ok\nsoil/y/1 link 512 ok\nrain/1 link 512 ok\n"
+    + "soil/x erase 256 11000\nsoil/x/1 write 256 1700\n"
+    + link_of("soil/x/1", [(256, 5, 1), (512, 4, 2)])
+    + link_of("soil/x", [(512, 1, 0)])
+    + link_of("gate/1", [(512, 9, 1)])
+  listed = fleet_device + "soil/x 256 512 50000 120000\ngate 512 512 50000 120000\n"
+  with_tool(() => {
+    output = run_fleet("--patch-bytes 3000 --goal slowest", log, listed)
+    expect output.exit_code == 1 and output.stderr.contains("unknown device")
+    expect output.stdout == """
+      log lines: 40 used, 5 rejected (1 negative duration, 3 unknown device, 1 malformed, 0 out of range)
+
+      device soil: 512-byte pages, 2048-byte buffer
+      fit:   6 steps, loss 2.39751 -> 1.97512
+      erase: 1766.67 us + 20933.3 us per page
+      write: 413.333 us + 5.16927 us per byte
+      link:  P(lost) = 1 - exp(-(0.11336 + 0.000200904 per byte))
+
+      pages  bytes  P(lost)  expected time
+          1    512   19.44%        1.640 s
+          2   1024   27.32%        1.298 s
+          3   1536   34.42%        1.236 s  *
+          4   2048   40.83%        1.271 s
+
+      winner: 1536 bytes (3 pages), expected time 1.236 s
+      warning: apart from the commonest length, there are fewer than 30 link lines
+
+      device soil/x: 256-byte pages, 512-byte buffer
+      fit:   6 steps, loss 2.24934 -> 2.21648
+      erase: 0 us + 11000 us per page
+      write: 0 us + 6.64062 us per byte
+      link:  P(lost) = 1 - exp(-(0.0644845 + 0.000573534 per byte))
+
+      pages  bytes  mean time  slowest time
+          1    256    2.517 s       2.518 s
+          2    512    1.914 s       1.970 s  *
+
+          unit  lines    link  P(lost)     time  best bytes  best time
+      soil/x/1     12     own   34.62%  1.970 s         512    1.970 s
+        soil/x      1  shared   30.10%  1.858 s         512    1.858 s
+
+      winner: 512 bytes (2 pages), mean time 1.914 s, slowest time 1.970 s
+      warning: the erase lines have one length, so no fixed part was fitted
+      warning: the write lines have one length, so no fixed part was fitted
+      warning: apart from the commonest length, there are fewer than 30 link lines
+
+      device gate: 512-byte pages, 512-byte buffer
+      not tuned: the logs have no usable erase line for it
+
+      """
+  })
+}

@@ -184,20 +184,25 @@ fn Coverage.warnings(self, fit: Fit) -> List<Text> {
   found
 }
 
+// Whether the longest stall of each kind, and a shortage of link lines, each have their warning.
+spec fn names_odd_lines(found: [Text], samples: Samples) -> Bool {
+  if odd_lines.longest_stall(samples.erases) is some(micros)
+      and not found.has(stall_warning("erase", micros)) {
+    return false
+  }
+
+  if odd_lines.longest_stall(samples.writes) is some(micros)
+      and not found.has(stall_warning("write", micros)) {
+    return false
+  }
+
+  not (0 < odd_lines.lines_at_other_lengths(samples.transfers) < 30) or found.has(few_link_lines)
+}
+
 // The reasons to doubt a winner.
 fn warnings(samples: Samples, fit: Fit, sent_bytes: Positive) -> List<Text> {
   claim fit.is_settled or result.has(unsettled)
-  claim if odd_lines.longest_stall(samples.erases) is some(micros) {
-    result.has(stall_warning("erase", micros))
-  }
-
-  claim if odd_lines.longest_stall(samples.writes) is some(micros) {
-    result.has(stall_warning("write", micros))
-  }
-
-  claim if 0 < odd_lines.lines_at_other_lengths(samples.transfers) < 30 {
-    result.has(few_link_lines)
-  }
+  claim names_odd_lines(result, samples)
 
   Coverage(samples, sent_bytes).warnings(fit)
 }

@@ -127,3 +127,20 @@ test "the warnings of odd lines follow the others" {
     "apart from the commonest length, there are fewer than 30 link lines",
   ]
 }
+
+test "a unit's fit that didn't settle gets the warning, once" {
+  rows = [(100, 30, 1), (300, 30, 5)]
+  samples = samples_with(rows)
+  settled = Unit("soil/1", tallies(rows), fit.model)
+  cut_short = Unit("soil/2", tallies(rows), fit.model, max_steps: 1)
+  expect fleet_warnings(samples, fit, [settled], 100).is_empty()
+  expect fleet_warnings(samples, Fit { ..fit, is_settled: false }, [settled], 100) == [unsettled]
+  pooled = Fit { ..fit, is_settled: each(true, false) }
+  expect fleet_warnings(samples, pooled, [settled, cut_short], 100) == [unsettled]
+}
+
+test "a unit's name is printed as safely as a device's" {
+  device = Device { page_bytes: 100, buffer_bytes: 100, bits_per_second: 8000, ack_micros: 0 }
+  unit = Unit("soil/{each("\u{1b}", "\u{202e}", "\u{200e}")}1", tallies([(1, 1, 0)]), fit.model)
+  expect aligned(unit_rows([unit], device, 100, 100)).lines()[1].starts_with("soil/\u{fffd}1 ")
+}
