@@ -210,10 +210,14 @@ fn numbers_in(line: Str) -> List<F64> {
   line.replace("(", " ").words().filter_map(word => word.to_float())
 }
 
+fn parameters_in(section: Str) -> List<F64> {
+  [_, _, _, erase, write, link, ..] = section.lines() else panic("the device was tuned")
+  numbers_in(erase) + numbers_in(write) + numbers_in(link)[1..]
+}
+
 // Works a device's winner out again, from the parameters that were printed for it.
 fn is_winner_right(section: Str, device: Device) -> Bool {
-  [_, _, _, erase, write, link, ..] = section.lines() else return false
-  values = numbers_in(erase) + numbers_in(write) + numbers_in(link)[1..]
+  values = parameters_in(section)
   [bytes, _, time] =
     numbers_in(section.cut_text("winner:").1?.cut('\n').0 else "") else return false
   sizes = List.filled_by(device.buffer_bytes / device.page_bytes, i => (i + 1) * device.page_bytes)
@@ -831,5 +835,132 @@ test "a device with no other unit than its name, or that can't be tuned, isn't a
       not tuned: the logs have no usable erase line for it
 
       """
+  })
+}
+
+data Attempt { unit: Text, bytes: Int, is_lost: Bool }
+
+// Link lines of up to five units, whose links range from clean to dead.
+fn any_attempts(edit rng: random.Rng) -> List<Attempt> {
+  var found = List<Attempt>()
+  for unit in ["soil/1", "soil", "soil/10", "soil/2", "soil/é"][..rng.between(1, 5)] {
+    flakiness = [0.0, 0.1, 0.3, 0.9, 4.0][rng.below(5)]
+    shortest = rng.between(1, 4)
+    longest = rng.between(shortest, 4)
+    for _ in 0..[1, 9, 10, 11, 40][rng.below(5)] {
+      bytes = 512 * rng.between(shortest, longest)
+      found.push(Attempt { unit, bytes, is_lost: rng.float() < flakiness * F64(bytes) / 2048.0 })
+    }
+  }
+
+  rng.shuffle(edit found)
+  found
+}
+
+fn log_of(tried: [Attempt]) -> Text {
+  flash_of("soil/bench")
+    + tried
+      .map(one => "{one.unit} link {one.bytes} {if one.is_lost { "lost" } else { "ok" }}\n")
+      .join("")
+}
+
+// The section that these lines give if none of them names a unit.
+fn as_one_device(options: Str, tried: [Attempt]) -> Text {
+  after_counts(run_fleet(options, log_of(tried.map(one => Attempt { ..one, unit: "soil" }))))
+}
+
+fn cells_of(block: Str) -> List<List<Text>> {
+  block.lines()[1..].map(line => line.words().map(word => "{word}"))
+}
+
+// The parameters that `seconds` came from were printed to six digits.
+fn shows(cell: Str, seconds: F64) -> Bool {
+  cell.to_float() is some(shown) and (shown - seconds).abs() <= 0.00051 + 1e-4 * seconds
+}
+
+// A plain version of the rules, which gets each unit's model from a run that has no units.
+test "a fleet's report agrees with runs on each unit's own lines" (seed: u32, goal: Goal)
+    with scenarios {
+  var rng = random.new(seed)
+  tried = any_attempts(edit rng)
+  patch_bytes = [300, 1100, 20_000][rng.below(3)]
+  options = "--patch-bytes {patch_bytes} --goal {goal.name}"
+  device = devices.parse(fleet_device)["soil"]
+  sizes = [512, 1024, 1536, 2048].filter(bytes => bytes - 512 < patch_bytes)
+  with_tool(() => {
+    section = after_counts(run_fleet(options, log_of(tried)))
+    pooled = as_one_device(options, tried)
+    expect section.lines()[..6] == pooled.lines()[..6]
+
+    by_unit = tried.group_by(one => one.unit)
+    var models = Map<Text, List<F64>>()
+    for unit, own in by_unit {
+      models[unit] =
+        parameters_in(if own.size >= 10 { as_one_device(options, own) } else { pooled })
+    }
+
+    [_, candidates, units, verdict] = section.split_text("\n\n").list() else panic("it's a fleet")
+    rows = cells_of(candidates)
+    expect rows.map(row => row[1]) == sizes.map(bytes => "{bytes}")
+    var scores = List<F64>()
+    for at, bytes in sizes {
+      times = models.map((_, values) => plain_seconds(values, device, patch_bytes, bytes))
+      mean = times.sum() / F64(times.size)
+      slowest = times.max() else panic("there's a unit")
+      expect shows(rows[at][2], mean) and shows(rows[at][4], slowest)
+      scores.push(if goal == :mean { mean } else { slowest })
+    }
+
+    expect rows.count(row => row.has("*")) == 1
+    best = rows.find_where(row => row.has("*")) else panic("one row has a star")
+    expect scores.all(score => scores[best] <= score * (1.0 + 1e-4))
+    expect verdict.lines()[0]
+      == "winner: {sizes[best]} bytes ({(best + 1).with_noun("page", "pages")}), "
+        + "mean time {rows[best][2]} s, slowest time {rows[best][4]} s"
+
+    listed = cells_of(units)
+    sent_bytes = min(sizes[best], patch_bytes)
+    expect listed.map(row => row[0]).sorted() == by_unit.keys().sorted()
+    expect listed[0][4] == rows[best][4]
+    expect listed.map(row => row[4].to_float() else panic("it's a time")).reversed().is_sorted()
+    for row in listed {
+      lines = by_unit[row[0]].size
+      values = models[row[0]]
+      lost = 1.0 - (-values[4] - values[5] * F64(sent_bytes)).exp()
+      own_best = row[6].to_int() else panic("it's a size")
+      least = sizes.map(bytes => plain_seconds(values, device, patch_bytes, bytes)).min()
+        else panic("there's a size")
+      expect row[1] == "{lines}" and row[2] == if lines >= 10 { "own" } else { "shared" }
+      expect row[3].trim_chars(ascii_set("<>%")).to_float() is some(shown)
+        and (shown - 100.0 * lost).abs() < 0.0101
+      expect shows(row[4], plain_seconds(values, device, patch_bytes, sizes[best]))
+      expect shows(row[7], least)
+        and shows(row[7], plain_seconds(values, device, patch_bytes, own_best))
+    }
+
+    fitted = by_unit.values().filter(own => own.size >= 10)
+    dead = fitted.count(own => own.all(one => one.is_lost))
+    outside = fitted.count(
+      own => own.all(one => one.bytes < sent_bytes) or own.all(one => one.bytes > sent_bytes)
+    )
+    due = [
+      "for {dead} of {by_unit.size} units, every logged chunk was lost",
+      "for {outside} of {by_unit.size} units, the winner is outside the lengths in the link lines",
+    ].filter(warning => not warning.starts_with("for 0 "))
+    expect warnings_in(verdict).filter(warning => warning.starts_with("for ")) == due
+  })
+}
+
+test "a fleet's report is the same in any order, and a rejected line makes no unit" (seed: u32)
+    with scenarios {
+  var rng = random.new(seed), tried = any_attempts(edit rng)
+  with_tool(() => {
+    expected = after_counts(run_fleet("--patch-bytes 20000", log_of(tried)))
+    for unit in ["soil", "soil/1", "soil/new"] {
+      tried.push(Attempt { unit, bytes: 2049, is_lost: true })
+    }
+
+    rng.shuffle(edit tried)
+    expect after_counts(run_fleet("--patch-bytes 20000", log_of(tried))) == expected
   })
 }
