@@ -144,7 +144,7 @@ fn Entry.is_in_range(self) -> Bool {
 }
 
 // Returns the listed name and the device that a line's name, DEVICE or DEVICE/UNIT, stands for.
-fn find_device(name: Str, known: Map<Text, Device>) -> (Str, Device)? {
+inline fn find_device(name: Str, known: Map<Text, Device>) -> (Str, Device)? {
   from name
 
   if known.get(name) is some(device) { return (name, device) }
@@ -210,15 +210,14 @@ spec fn Entry.amount(self) -> Int {
   }
 }
 
-fn Samples.add_transfer(edit self, entry: Entry, lost: Int) {
-  if @units.is_empty() and entry.unit != entry.name and not @transfers.is_empty() {
-    @units[entry.name] = @transfers  // All the earlier lines had the bare name.
-  }
+fn Samples.add_to_unit(edit self, entry: Entry, lost: Int) {
+  // Before the first unit, all the lines had the bare name.
+  if @units.is_empty() and not @transfers.is_empty() { @units[entry.name] = @transfers }
+  record(edit @units.get_or_insert_by(entry.unit, () => Map()), entry.bytes, lost)
+}
 
-  if not @units.is_empty() or entry.unit != entry.name {
-    record(edit @units.get_or_insert(entry.unit, Map()), entry.bytes, lost)
-  }
-
+inline fn Samples.add_transfer(edit self, entry: Entry, lost: Int) {
+  if entry.unit != entry.name or not @units.is_empty() { @add_to_unit(entry, lost) }
   record(edit @transfers, entry.bytes, lost)
 }
 
@@ -278,7 +277,7 @@ fn accept(edit samples: Map<Text, Samples>, entry: Entry) {
     every name, own in samples { own.has_real_units(name) }
   }
 
-  samples.get_or_insert(entry.name, Samples {}).add(entry)
+  samples.get_or_insert_by(entry.name, () => Samples {}).add(entry)
 }
 
 // Uses the line, or counts it as rejected and returns why.
