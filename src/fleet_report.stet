@@ -75,6 +75,16 @@ fn slowest_first(
   winner: Positive,
 ) -> List<Unit> {
   claim is_permutation(result, units)
+  claim every at in 1..result.size {
+    result[at - 1].model.update_micros(device, patch_bytes, winner)
+      >= result[at].model.update_micros(device, patch_bytes, winner)
+  }
+
+  // No unit is slower than the first, so its time is the slowest time in the winner's row and line.
+  claim every unit in units {
+    unit.model.update_micros(device, patch_bytes, winner)
+      <= result[0].model.update_micros(device, patch_bytes, winner)
+  }
 
   units.sorted_by(unit => -unit.model.update_micros(device, patch_bytes, winner))
 }
@@ -118,6 +128,26 @@ fn fleet_winner_line(times: Times, device: Device, winner: Positive) -> Text {
   "winner: {winner} bytes ({pages}), mean time {mean}, slowest time {slowest}\n"
 }
 
+fn fleet_tables(units: [Unit], device: Device, patch_bytes: Positive, winner: Positive) -> Text {
+  proved require winner % device.page_bytes == 0
+
+  // Both tables and the winner's line are for the same units and the same winner.
+  spec in_order = slowest_first(units, device, patch_bytes, winner)
+  claim result == concat([
+    aligned(fleet_rows(units, device, patch_bytes, winner)),
+    "\n",
+    aligned(unit_rows(in_order, device, patch_bytes, winner)),
+    "\n",
+    fleet_winner_line(fleet.times(units, device, patch_bytes, winner), device, winner),
+  ])
+
+  candidates = aligned(fleet_rows(units, device, patch_bytes, winner))
+  ranked = slowest_first(units, device, patch_bytes, winner)
+  by_unit = aligned(unit_rows(ranked, device, patch_bytes, winner))
+  verdict = fleet_winner_line(fleet.times(units, device, patch_bytes, winner), device, winner)
+  "{candidates}\n{by_unit}\n{verdict}"
+}
+
 // A shared unit isn't counted, since its model doesn't come from just its own lines.
 fn unit_warnings(units: [Unit], sent_bytes: Positive) -> List<Text> {
   dead = units.count(unit => unit.link == :own and unit.coverage.is_all_lost)
@@ -139,13 +169,22 @@ fn unit_warnings(units: [Unit], sent_bytes: Positive) -> List<Text> {
   found
 }
 
+// The device's fit, which counts as settled only if its units' fits are too.
+fn overall_fit(fit: Fit, units: [Unit]) -> Fit {
+  Fit { ..fit, is_settled: fit.is_settled and units.all(unit => unit.is_settled) }
+}
+
 // The reasons to doubt a fleet's winner.
 fn fleet_warnings(samples: Samples, fit: Fit, units: [Unit], sent_bytes: Positive) -> List<Text> {
   claim (fit.is_settled and every unit in units { unit.is_settled }) or result.has(unsettled)
   claim names_odd_lines(result, samples)
 
-  is_settled = fit.is_settled and units.all(unit => unit.is_settled)
-  warnings(samples, Fit { ..fit, is_settled }, sent_bytes) + unit_warnings(units, sent_bytes)
+  // The device's own warnings come first.
+  spec overall = overall_fit(fit, units)
+  claim warnings(samples, overall, sent_bytes) returns _
+    and identical(result, warnings(samples, overall, sent_bytes) + unit_warnings(units, sent_bytes))
+
+  warnings(samples, overall_fit(fit, units), sent_bytes) + unit_warnings(units, sent_bytes)
 }
 
 // Returns a device's parameters, its candidates, its units, the winner and any warnings.
@@ -158,26 +197,19 @@ fn fleet_tuning(
 ) -> Text {
   proved require fit.model.is_sound()
 
-  // Both tables and the winner's line are for the same units, and the size that the search found.
+  // The tables and the warnings are for the device's units, and the size that the search found.
   spec all = fleet.units_of(samples, fit.model)
   spec best = search.best_for_fleet(all, goal, device, patch_bytes)
   claim result == concat([
     parameters(fit),
     "\n",
-    aligned(fleet_rows(all, device, patch_bytes, best)),
-    "\n",
-    aligned(unit_rows(slowest_first(all, device, patch_bytes, best), device, patch_bytes, best)),
-    "\n",
-    fleet_winner_line(fleet.times(all, device, patch_bytes, best), device, best),
+    fleet_tables(all, device, patch_bytes, best),
     warning_lines(fleet_warnings(samples, fit, all, min(best, patch_bytes))),
   ])
 
   units = fleet.units_of(samples, fit.model)
   winner = search.best_for_fleet(units, goal, device, patch_bytes)
-  candidates = aligned(fleet_rows(units, device, patch_bytes, winner))
-  ranked = slowest_first(units, device, patch_bytes, winner)
-  by_unit = aligned(unit_rows(ranked, device, patch_bytes, winner))
-  verdict = fleet_winner_line(fleet.times(units, device, patch_bytes, winner), device, winner)
+  tables = fleet_tables(units, device, patch_bytes, winner)
   doubts = warning_lines(fleet_warnings(samples, fit, units, min(winner, patch_bytes)))
-  "{parameters(fit)}\n{candidates}\n{by_unit}\n{verdict}{doubts}"
+  "{parameters(fit)}\n{tables}{doubts}"
 }

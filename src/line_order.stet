@@ -47,6 +47,86 @@ proof fn same_tally(a: Logs, b: Logs, name: Text, kind: Kind, length: Positive) 
   )
 }
 
+proof fn unit_lines_are_used(
+  lines: [List<u8>],
+  known: Map<Text, Device>,
+  name: Text,
+  unit: Text,
+  length: Positive,
+) {
+  claim identical(
+    lines
+      .filter(line => log_rules.is_used(line, known))
+      .filter(line => log_rules.belongs_to_unit(line, known, name, unit, length)),
+    lines.filter(line => log_rules.belongs_to_unit(line, known, name, unit, length)),
+  )
+}
+
+spec fn unit_lines(read: Logs, name: Text, unit: Text, length: Positive) -> [List<u8>] {
+  read.lines.filter(line => log_rules.belongs_to_unit(line, read.devices, name, unit, length))
+}
+
+proof fn same_unit_tally(a: Logs, b: Logs, name: Text, unit: Text, length: Positive) {
+  require is_permutation(unit_lines(a, name, unit, length), unit_lines(b, name, unit, length))
+  claim logs.unit_tally_in(a.samples, name, unit, length)
+    == logs.unit_tally_in(b.samples, name, unit, length)
+
+  one_tally(
+    logs.unit_tally_in(a.samples, name, unit, length),
+    logs.unit_tally_in(b.samples, name, unit, length),
+    unit_lines(a, name, unit, length),
+    unit_lines(b, name, unit, length),
+  )
+}
+
+proof fn same_unit_lines(a: Logs, b: Logs, name: Text, unit: Text, length: Positive) {
+  require use_same_lines(a, b)
+  claim is_permutation(unit_lines(a, name, unit, length), unit_lines(b, name, unit, length))
+
+  unit_lines_are_used(a.lines, a.devices, name, unit, length)
+  unit_lines_are_used(b.lines, b.devices, name, unit, length)
+}
+
+// Whether two runs have the same tallies for a device's units, as claims see them.
+spec fn have_same_unit_tallies(a: Samples, b: Samples, name: Text) -> Bool {
+  a.has_real_units(name) and b.has_real_units(name) and every unit: Text, length: Positive {
+    a.unit_tally(name, unit, length) == b.unit_tally(name, unit, length)
+  }
+}
+
+proof fn has_same_unit(a: Samples, b: Samples, name: Text, unit: Text) {
+  require have_same_unit_tallies(a, b, name), a.units.has(unit)
+  claim b.units.has(unit) and a.units[unit] == b.units[unit]
+
+  // A unit that isn't the bare name has a line in `a`, and so in `b`, which is then a fleet too.
+  other = a.units.keys().first_where(key => key != name) else unit
+  prove other != name and a.units.has(other)
+  prove b.unit_tally(name, other, a.units[other].keys()[0]) is not none
+  prove b.unit_tally(name, unit, a.units[unit].keys()[0]) is not none
+  prove every length: Positive { a.units[unit].get(length) == b.units[unit].get(length) } by {
+    prove a.unit_tally(name, unit, length) == b.unit_tally(name, unit, length)
+  }
+}
+
+proof fn same_device_maps(a: Samples, b: Samples) {
+  require every kind: Kind, length: Positive { a.tally(kind, length) == b.tally(kind, length) }
+  claim a.erases == b.erases and a.writes == b.writes and a.transfers == b.transfers
+
+  prove every length: Positive { a.tally(:erase, length) == b.tally(:erase, length) }
+  prove every length: Positive { a.tally(:write, length) == b.tally(:write, length) }
+  prove every length: Positive { a.tally(:link, length) == b.tally(:link, length) }
+}
+
+proof fn same_unit_maps(a: Samples, b: Samples, name: Text) {
+  require have_same_unit_tallies(a, b, name)
+  claim a.units == b.units
+
+  prove every unit: Text { a.units.get(unit) == b.units.get(unit) } by {
+    if a.units.has(unit) { has_same_unit(a, b, name, unit) }
+    if b.units.has(unit) { has_same_unit(b, a, name, unit) }
+  }
+}
+
 proof fn same_samples(a: Logs, b: Logs, name: Text) {
   require use_same_lines(a, b)
   claim (a.samples.get(name) else Samples {}) == (b.samples.get(name) else Samples {})
@@ -56,6 +136,18 @@ proof fn same_samples(a: Logs, b: Logs, name: Text) {
   } by {
     same_tally(a, b, name, kind, length)
   }
+
+  own_a = a.samples.get(name) else Samples {}
+  own_b = b.samples.get(name) else Samples {}
+  prove every unit: Text, length: Positive {
+    own_a.unit_tally(name, unit, length) == own_b.unit_tally(name, unit, length)
+  } by {
+    same_unit_lines(a, b, name, unit, length)
+    same_unit_tally(a, b, name, unit, length)
+  }
+
+  same_unit_maps(own_a, own_b, name)
+  same_device_maps(own_a, own_b)
 }
 
 proof fn same_counts(a: Logs, b: Logs) {
@@ -89,6 +181,43 @@ proof fn same_tuning(a: Samples, b: Samples, fit: Fit, device: Device, patch_byt
   }
 }
 
+proof fn same_fleet_warnings(
+  a: Samples,
+  b: Samples,
+  fit: Fit,
+  units: [Unit],
+  sent_bytes: Positive,
+) {
+  require a == b
+  claim if fleet_warnings(a, fit, units, sent_bytes) returns x
+      and fleet_warnings(b, fit, units, sent_bytes) returns y {
+    identical(x, y)
+  }
+
+  same_warnings(a, b, overall_fit(fit, units), sent_bytes)
+}
+
+proof fn same_fleet_tuning(
+  a: Samples,
+  b: Samples,
+  fit: Fit,
+  device: Device,
+  patch_bytes: Positive,
+  goal: Goal,
+) {
+  require a == b, fit.model.is_sound()
+  claim if fleet_tuning(a, fit, device, patch_bytes, goal) returns x
+      and fleet_tuning(b, fit, device, patch_bytes, goal) returns y {
+    x == y
+  }
+
+  fleet.same_units(a, b, fit.model)
+  if fleet.units_of(a, fit.model) returns units
+      and search.best_for_fleet(units, goal, device, patch_bytes) returns winner {
+    same_fleet_warnings(a, b, fit, units, min(winner, patch_bytes))
+  }
+}
+
 proof fn same_outcome(
   a: Logs,
   b: Logs,
@@ -109,6 +238,7 @@ proof fn same_outcome(
   objective.same_objective(own_a, own_b)
   if Objective(own_a) returns whole and descent.fit(whole) returns fit {
     same_tuning(own_a, own_b, fit, device, patch_bytes)
+    same_fleet_tuning(own_a, own_b, fit, device, patch_bytes, goal)
   }
 }
 
@@ -178,4 +308,35 @@ pub proof fn rejected_line_is_only_counted(
   prove identical(used_lines(a), used_lines(b))
 
   same_sections(a, b, patch_bytes, goal)
+}
+
+// If a unit has the same link lines in two runs, it has the same own link model in both, or none.
+// The other lines, and so the device's fits, may be anything.
+pub proof fn other_units_are_ignored(
+  a: Logs,
+  b: Logs,
+  name: Text,
+  unit: Text,
+  a_pooled: Model,
+  b_pooled: Model,
+) {
+  require a_pooled.is_sound(), b_pooled.is_sound()
+  require a.samples.has(name) and a.samples[name].units.has(unit)
+  require b.samples.has(name) and b.samples[name].units.has(unit)
+  require every length: Positive {
+    is_permutation(unit_lines(a, name, unit, length), unit_lines(b, name, unit, length))
+  }
+
+  claim if Unit(unit, a.samples[name].units[unit], a_pooled) returns x
+      and Unit(unit, b.samples[name].units[unit], b_pooled) returns y {
+    x.link == y.link and (x.link == :shared or identical(x.model.hazard, y.model.hazard))
+  }
+
+  own_a = a.samples[name].units[unit]
+  own_b = b.samples[name].units[unit]
+  prove every length: Positive { own_a.get(length) == own_b.get(length) } by {
+    same_unit_tally(a, b, name, unit, length)
+  }
+
+  fleet.same_unit(unit, own_a, own_b, a_pooled, b_pooled)
 }

@@ -204,3 +204,10 @@ pub proof fn same_objective(a: Samples, b: Samples) {
   same_rows(a.writes, b.writes)
   same_rows(a.transfers, b.transfers)
 }
+
+pub proof fn same_link(a: Map<Positive, Tally>, b: Map<Positive, Tally>) {
+  require a == b
+  claim if Objective.of_link(a) returns x and Objective.of_link(b) returns y { identical(x, y) }
+
+  same_rows(a, b)
+}

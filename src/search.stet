@@ -102,8 +102,9 @@ pub fn best_for_fleet(
 
   // No size that fits the buffer does better on the goal, including those that aren't tried.
   claim every pages in 1..=device.buffer_bytes / device.page_bytes {
-    fleet.times(units, device, patch_bytes, result).of_goal(goal)
-      <= fleet.times(units, device, patch_bytes, pages * device.page_bytes).of_goal(goal)
+    if fleet.times(units, device, patch_bytes, pages * device.page_bytes) returns other {
+      fleet.times(units, device, patch_bytes, result).of_goal(goal) <= other.of_goal(goal)
+    }
   }
 
   // It's one of the candidates, and every smaller one does worse.
@@ -113,7 +114,19 @@ pub fn best_for_fleet(
       < fleet.times(units, device, patch_bytes, pages * device.page_bytes).of_goal(goal)
   }
 
-  fastest_candidate(device, patch_bytes, bytes => {
+  best = fastest_candidate(device, patch_bytes, bytes => {
     fleet.times(units, device, patch_bytes, bytes).of_goal(goal)
   })
+
+  // The sizes that weren't tried send the same single chunk as the last one that was.
+  spec last = max_pages(device, patch_bytes)
+  prove every pages in last + 1..=device.buffer_bytes / device.page_bytes {
+    if fleet.times(units, device, patch_bytes, pages * device.page_bytes) returns other {
+      identical(other, fleet.times(units, device, patch_bytes, last * device.page_bytes))
+    }
+  } by {
+    fleet.one_chunk(units, device, patch_bytes, pages * device.page_bytes, last * device.page_bytes)
+  }
+
+  best
 }
