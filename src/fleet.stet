@@ -189,8 +189,6 @@ pub proof fn one_chunk(
     prove every at in 0..units.size { identical(x[at], y[at]) } by {
       model.one_chunk(units[at].model, device, patch_bytes, a, b)
     }
-
-    prove identical(x, y)
   }
 }
 

@@ -47,21 +47,6 @@ proof fn same_tally(a: Logs, b: Logs, name: Text, kind: Kind, length: Positive) 
   )
 }
 
-proof fn unit_lines_are_used(
-  lines: [List<u8>],
-  known: Map<Text, Device>,
-  name: Text,
-  unit: Text,
-  length: Positive,
-) {
-  claim identical(
-    lines
-      .filter(line => log_rules.is_used(line, known))
-      .filter(line => log_rules.belongs_to_unit(line, known, name, unit, length)),
-    lines.filter(line => log_rules.belongs_to_unit(line, known, name, unit, length)),
-  )
-}
-
 spec fn unit_lines(read: Logs, name: Text, unit: Text, length: Positive) -> [List<u8>] {
   read.lines.filter(line => log_rules.belongs_to_unit(line, read.devices, name, unit, length))
 }
@@ -77,14 +62,6 @@ proof fn same_unit_tally(a: Logs, b: Logs, name: Text, unit: Text, length: Posit
     unit_lines(a, name, unit, length),
     unit_lines(b, name, unit, length),
   )
-}
-
-proof fn same_unit_lines(a: Logs, b: Logs, name: Text, unit: Text, length: Positive) {
-  require use_same_lines(a, b)
-  claim is_permutation(unit_lines(a, name, unit, length), unit_lines(b, name, unit, length))
-
-  unit_lines_are_used(a.lines, a.devices, name, unit, length)
-  unit_lines_are_used(b.lines, b.devices, name, unit, length)
 }
 
 // Whether two runs have the same tallies for a device's units, as claims see them.
@@ -103,18 +80,11 @@ proof fn has_same_unit(a: Samples, b: Samples, name: Text, unit: Text) {
   prove other != name and a.units.has(other)
   prove b.unit_tally(name, other, a.units[other].keys()[0]) is not none
   prove b.unit_tally(name, unit, a.units[unit].keys()[0]) is not none
-  prove every length: Positive { a.units[unit].get(length) == b.units[unit].get(length) } by {
-    prove a.unit_tally(name, unit, length) == b.unit_tally(name, unit, length)
-  }
 }
 
 proof fn same_device_maps(a: Samples, b: Samples) {
   require every kind: Kind, length: Positive { a.tally(kind, length) == b.tally(kind, length) }
   claim a.erases == b.erases and a.writes == b.writes and a.transfers == b.transfers
-
-  prove every length: Positive { a.tally(:erase, length) == b.tally(:erase, length) }
-  prove every length: Positive { a.tally(:write, length) == b.tally(:write, length) }
-  prove every length: Positive { a.tally(:link, length) == b.tally(:link, length) }
 }
 
 proof fn same_unit_maps(a: Samples, b: Samples, name: Text) {
@@ -122,6 +92,7 @@ proof fn same_unit_maps(a: Samples, b: Samples, name: Text) {
   claim a.units == b.units
 
   prove every unit: Text { a.units.get(unit) == b.units.get(unit) } by {
+    // Each run has every unit that the other has.
     if a.units.has(unit) { has_same_unit(a, b, name, unit) }
     if b.units.has(unit) { has_same_unit(b, a, name, unit) }
   }
@@ -142,7 +113,6 @@ proof fn same_samples(a: Logs, b: Logs, name: Text) {
   prove every unit: Text, length: Positive {
     own_a.unit_tally(name, unit, length) == own_b.unit_tally(name, unit, length)
   } by {
-    same_unit_lines(a, b, name, unit, length)
     same_unit_tally(a, b, name, unit, length)
   }
 
@@ -259,9 +229,6 @@ proof fn same_sections(a: Logs, b: Logs, patch_bytes: Positive, goal: Goal) {
   } by {
     same_outcome(a, b, device.key, device.value, patch_bytes, goal)
   }
-
-  prove sections(a.samples, listed, patch_bytes, goal)
-    == sections(b.samples, listed, patch_bytes, goal)
 }
 
 // Two runs that read the same lines, in any order, print the same report.
