@@ -137,10 +137,17 @@ proof fn same_warnings(a: Samples, b: Samples, fit: Fit, sent_bytes: Positive) {
   prove identical(Coverage(a, sent_bytes), Coverage(b, sent_bytes))
 }
 
-proof fn same_tuning(a: Samples, b: Samples, fit: Fit, device: Device, patch_bytes: Positive) {
+proof fn same_tuning(
+  a: Samples,
+  b: Samples,
+  fit: Fit,
+  device: Device,
+  patch_bytes: Positive,
+  current: Positive?,
+) {
   require a == b, fit.model.is_sound()
-  claim if tuning(a, fit, device, patch_bytes) returns x
-      and tuning(b, fit, device, patch_bytes) returns y {
+  claim if tuning(a, fit, device, patch_bytes, current) returns x
+      and tuning(b, fit, device, patch_bytes, current) returns y {
     x == y
   }
 
@@ -195,10 +202,11 @@ proof fn same_outcome(
   device: Device,
   patch_bytes: Positive,
   goal: Goal,
+  current: Positive?,
 ) {
   require use_same_lines(a, b)
-  claim if outcome(a.samples, name, device, patch_bytes, goal) returns x
-      and outcome(b.samples, name, device, patch_bytes, goal) returns y {
+  claim if outcome(a.samples, name, device, patch_bytes, goal, current) returns x
+      and outcome(b.samples, name, device, patch_bytes, goal, current) returns y {
     x.text == y.text and x.is_tuned == y.is_tuned
   }
 
@@ -207,42 +215,48 @@ proof fn same_outcome(
   own_b = b.samples.get(name) else Samples {}
   objective.same_objective(own_a, own_b)
   if Objective(own_a) returns whole and descent.fit(whole) returns fit {
-    same_tuning(own_a, own_b, fit, device, patch_bytes)
+    same_tuning(own_a, own_b, fit, device, patch_bytes, current)
     same_fleet_tuning(own_a, own_b, fit, device, patch_bytes, goal)
   }
 }
 
-proof fn same_sections(a: Logs, b: Logs, patch_bytes: Positive, goal: Goal) {
+proof fn same_sections(a: Logs, b: Logs, patch_bytes: Positive, goal: Goal, current: Positive?) {
   require use_same_lines(a, b)
   require every name, device in a.devices {
-    outcome(a.samples, name, device, patch_bytes, goal) returns _
-      and outcome(b.samples, name, device, patch_bytes, goal) returns _
+    outcome(a.samples, name, device, patch_bytes, goal, current) returns _
+      and outcome(b.samples, name, device, patch_bytes, goal, current) returns _
   }
 
-  claim sections(a.samples, a.devices.entry_list(), patch_bytes, goal)
-    == sections(b.samples, b.devices.entry_list(), patch_bytes, goal)
+  claim sections(a.samples, a.devices.entry_list(), patch_bytes, goal, current)
+    == sections(b.samples, b.devices.entry_list(), patch_bytes, goal, current)
 
   listed = a.devices.entry_list()
   prove every device in listed {
-    outcome(a.samples, device.key, device.value, patch_bytes, goal).text
-      == outcome(b.samples, device.key, device.value, patch_bytes, goal).text
+    outcome(a.samples, device.key, device.value, patch_bytes, goal, current).text
+      == outcome(b.samples, device.key, device.value, patch_bytes, goal, current).text
   } by {
-    same_outcome(a, b, device.key, device.value, patch_bytes, goal)
+    same_outcome(a, b, device.key, device.value, patch_bytes, goal, current)
   }
 }
 
 // Two runs that read the same lines, in any order, print the same report.
-pub proof fn order_is_ignored(a: Logs, b: Logs, patch_bytes: Positive, goal: Goal) {
+pub proof fn order_is_ignored(
+  a: Logs,
+  b: Logs,
+  patch_bytes: Positive,
+  goal: Goal,
+  current: Positive?,
+) {
   require identical(a.devices, b.devices), is_permutation(a.lines, b.lines)
   require every name, device in a.devices {
-    outcome(a.samples, name, device, patch_bytes, goal) returns _
-      and outcome(b.samples, name, device, patch_bytes, goal) returns _
+    outcome(a.samples, name, device, patch_bytes, goal, current) returns _
+      and outcome(b.samples, name, device, patch_bytes, goal, current) returns _
   }
 
-  claim whole_text(a, patch_bytes, goal) == whole_text(b, patch_bytes, goal)
+  claim whole_text(a, patch_bytes, goal, current) == whole_text(b, patch_bytes, goal, current)
 
   same_counts(a, b)
-  same_sections(a, b, patch_bytes, goal)
+  same_sections(a, b, patch_bytes, goal, current)
 }
 
 // A line that's rejected, wherever it comes, adds 1 to its reason's count and changes nothing else.
@@ -252,14 +266,15 @@ pub proof fn rejected_line_is_only_counted(
   at: Size,
   patch_bytes: Positive,
   goal: Goal,
+  current: Positive?,
 ) {
   require identical(a.devices, b.devices),
     at < a.lines.size,
     identical(b.lines, a.lines.without(at))
   require log_rules.rejection(a.lines[at], a.devices) is not none
   require every name, device in a.devices {
-    outcome(a.samples, name, device, patch_bytes, goal) returns _
-      and outcome(b.samples, name, device, patch_bytes, goal) returns _
+    outcome(a.samples, name, device, patch_bytes, goal, current) returns _
+      and outcome(b.samples, name, device, patch_bytes, goal, current) returns _
   }
 
   claim a.used == b.used
@@ -268,13 +283,13 @@ pub proof fn rejected_line_is_only_counted(
       == b.rejected(reason) + Int(log_rules.rejection(a.lines[at], a.devices) == reason)
   }
 
-  claim sections(a.samples, a.devices.entry_list(), patch_bytes, goal)
-    == sections(b.samples, b.devices.entry_list(), patch_bytes, goal)
+  claim sections(a.samples, a.devices.entry_list(), patch_bytes, goal, current)
+    == sections(b.samples, b.devices.entry_list(), patch_bytes, goal, current)
 
   // The rejected line was never among the used ones, which are all that a device's section reads.
   prove identical(used_lines(a), used_lines(b))
 
-  same_sections(a, b, patch_bytes, goal)
+  same_sections(a, b, patch_bytes, goal, current)
 }
 
 // If a unit has the same link lines in two runs, it has the same own link model in both, or none.

@@ -1,4 +1,4 @@
-// chunk-tuner --devices FILE --patch-bytes N [--goal mean|slowest] [LOG...]
+// chunk-tuner --devices FILE --patch-bytes N [--goal mean|slowest] [--current-bytes N] [LOG...]
 
 import cli
 import io
@@ -15,16 +15,21 @@ import ./report
 // There NAME is a listed device, or DEVICE/UNIT for one unit of a fleet.
 data Options {
   devices: cli.File,           // the device list
-  patch_bytes: PatchBytes,     // the size of the update
+  patch_bytes: ByteCount,      // the size of the update
   goal: Goal = :mean,          // which of a fleet's times to make least
+  current_bytes: ByteCount?,   // the chunk size in use today, for advice on whether to change it
   logs: List<cli.FileOrDash>,  // the logs, or standard input if there are none
 }
 
 Options is cli.Cli {
-  devices as "--devices FILE", patch_bytes as "--patch-bytes N", goal as "--goal", logs as "LOG"
+  devices as "--devices FILE",
+  patch_bytes as "--patch-bytes N",
+  goal as "--goal",
+  current_bytes as "--current-bytes N",
+  logs as "LOG"
 }
 
-type PatchBytes = Int where it >= 1, "must be at least 1"
+type ByteCount = Int where it >= 1, "must be at least 1"
 type BadInput { message: LogLine }
 
 fn read_devices(file: cli.File) -> Map<Text, Device> {
@@ -60,12 +65,15 @@ fn read_inputs(options: Options) -> Logs {
 }
 
 // Returns whether every device was tuned.
-fn print_report(read: Logs, patch_bytes: Positive, goal: Goal) -> Bool {
+fn print_report(read: Logs, patch_bytes: Positive, goal: Goal, current: Positive?) -> Bool {
   // Each device is printed once, in the list's order, with its own outcome under its own heading.
-  claim if succeeds { io.printed() == report.whole_text(read, patch_bytes, goal) }
+  claim if succeeds {
+    io.printed() == report.whole_text(read, patch_bytes, goal, current)
+  }
+
   claim if succeeds {
     result == every name, device in read.devices {
-      report.outcome(read.samples, name, device, patch_bytes, goal).is_tuned
+      report.outcome(read.samples, name, device, patch_bytes, goal, current).is_tuned
     }
   }
 
@@ -75,12 +83,12 @@ fn print_report(read: Logs, patch_bytes: Positive, goal: Goal) -> Bool {
   for done, device in listed {
     invariant io.printed()
       == report.line_counts(read).bytes
-        + report.sections(read.samples, listed[..done], patch_bytes, goal)
+        + report.sections(read.samples, listed[..done], patch_bytes, goal, current)
     invariant is_complete == every earlier in listed[..done] {
-      report.outcome(read.samples, earlier.key, earlier.value, patch_bytes, goal).is_tuned
+      report.outcome(read.samples, earlier.key, earlier.value, patch_bytes, goal, current).is_tuned
     }
 
-    outcome = report.outcome(read.samples, device.key, device.value, patch_bytes, goal)
+    outcome = report.outcome(read.samples, device.key, device.value, patch_bytes, goal, current)
     io.write_stdout(report.heading(device.key, device.value))
     io.write_stdout(outcome.text)
     if not outcome.is_tuned { is_complete = false }
@@ -90,11 +98,14 @@ fn print_report(read: Logs, patch_bytes: Positive, goal: Goal) -> Bool {
 }
 
 fn main() -> u8 {
-  // The one report is for the logs that were read, and for the patch and goal that were asked for.
+  // The one report is for the logs that were read, and for the options that were given.
   claim print_report.calls.size <= 1
-  claim before print_report(printed, patch_bytes, goal) {
+  claim before print_report(printed, patch_bytes, goal, current) {
     any read_inputs(asked) returned found {
-      identical(printed, found) and patch_bytes == asked.patch_bytes and goal == asked.goal
+      identical(printed, found)
+        and patch_bytes == asked.patch_bytes
+        and goal == asked.goal
+        and current == asked.current_bytes
     }
   }
 
@@ -102,7 +113,9 @@ fn main() -> u8 {
 
   options = cli.read<Options>("chunk-tuner") catch e { return cli.report(e) }
   read = read_inputs(options) catch e { return io.report(2, "chunk-tuner: {e.message}") }
-  is_complete = print_report(read, options.patch_bytes, options.goal) catch e {
+  is_complete = print_report(
+    read, options.patch_bytes, options.goal, options.current_bytes,
+  ) catch e {
     return io.report(3, "chunk-tuner: the output is incomplete: {e}")
   }
 

@@ -964,3 +964,88 @@ test "a fleet's report is the same in any order, and a rejected line makes no un
     expect after_counts(run_fleet("--patch-bytes 20000", log_of(tried))) == expected
   })
 }
+
+// Checks that giving the current size puts `added` straight after the winner's line, and changes
+// nothing else.
+fn expect_advice(options: Str, log: Str, current: Int, added: Str) {
+  plain = run_fleet(options, log, example_device)
+  winner = plain.stdout.lines().first_where(line => line.starts_with("winner: "))
+    else panic("the device was tuned")
+  expect plain.exit_code == 0
+  expect run_fleet("{options} --current-bytes {current}", log, example_device)
+    == CommandResult { ..plain, stdout: plain.stdout.replace("{winner}\n", "{winner}\n{added}\n") }
+}
+
+test "the current size is kept for a small gain, and changed for a large one" with scenarios {
+  (current, added) = each(
+    (1024, "current: 1024 bytes, expected time 86.306 s\nadvice: keep 1024 bytes"),
+    (1536, "current: 1536 bytes, expected time 82.844 s\nadvice: keep 1536 bytes"),
+    (512, "current: 512 bytes, expected time 107.964 s\nadvice: change to 1536 bytes"),
+  )
+
+  with_tool(() => {
+    expect_advice("--patch-bytes 200000{each("", " --goal slowest")}", example_log, current, added)
+  })
+}
+
+fn good_link(name: Str) -> Text { flash_of(name) + link_of(name, [(512, 9, 1), (2048, 8, 2)]) }
+
+test "a current size that holds the whole patch sends it as one chunk" with scenarios {
+  with_tool(() => {
+    added = "current: 4096 bytes, expected time 0.467 s\nadvice: keep 4096 bytes"
+    expect_advice("--patch-bytes 1300", good_link("soil"), 4096, added)
+  })
+}
+
+test "a current size that the device can't use is changed, though it's as fast" with scenarios {
+  current = each(1300, 4095, 4608, Int.max_value())
+  with_tool(() => {
+    added = "current: {current} bytes, expected time 0.467 s\nadvice: change to 1536 bytes"
+    expect_advice("--patch-bytes 1300", good_link("soil"), current, added)
+  })
+}
+
+test "each tuned device gets its own advice, before its warnings" with scenarios {
+  log = flash_of("soil")
+    + link_of("soil", [(512, 4, 2), (2048, 1, 5)])
+    + good_link("gate")
+    + "tank erase 1024 9000\n"
+  listed = example_device + "tank 1024 4096 50000 120000\ngate 256 8192 250000 30000\n"
+  with_tool(() => {
+    output = run_fleet("--patch-bytes 5000 --current-bytes 2048", log, listed)
+    expect output.exit_code == 1
+    expect output.stdout.contains("""
+      winner: 512 bytes (1 page), expected time 3.290 s
+      current: 2048 bytes, expected time 5.451 s
+      advice: change to 512 bytes
+      warning: {few_lines}
+
+      device tank: 1024-byte pages, 4096-byte buffer
+      not tuned: the logs have no usable write line for it
+
+      device gate: 256-byte pages, 8192-byte buffer
+      """)
+    expect output.stdout.ends_with("""
+      winner: 2560 bytes (10 pages), expected time 0.529 s
+      current: 2048 bytes, expected time 0.554 s
+      advice: keep 2048 bytes
+      warning: the winner is longer than any chunk in the link lines
+      warning: {few_lines}
+
+      """)
+  })
+}
+
+test "a current size that isn't a whole number of at least 1 is a bad option" with scenarios {
+  value = each("0", "-512", "512.0", "1e3", "1k", "9223372036854775808", "")
+  with_tool(() => {
+    output = run_fleet("--patch-bytes 20000 --current-bytes {value}", good_link("soil"))
+    expect output.exit_code == 2 and output.stdout == "" and output.stderr.contains("current-bytes")
+  })
+}
+
+test "the help gives the option for the current size" with scenarios {
+  with_tool(() => {
+    expect run_command("--help").stdout.contains("\n  --current-bytes N ")
+  })
+}

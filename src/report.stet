@@ -4,6 +4,7 @@ part fleet_report, line_order
 
 import printf
 import unicode
+import ./advice { Choice }
 import ./descent { Fit }
 import ./devices { Device, Positive }
 import ./fleet { Goal, Times, Unit }
@@ -118,6 +119,31 @@ fn winner_line(fitted: Model, device: Device, patch_bytes: Positive, winner: Pos
   "winner: {winner} bytes ({pages}), expected time {time}\n"
 }
 
+fn advice_line(device: Device, winner: Choice, current: Choice) -> Text {
+  bytes = advice.size_to_use(device, winner, current)
+  if bytes == current.bytes {
+    "advice: keep {bytes} bytes\n"
+  } else {
+    "advice: change to {bytes} bytes\n"
+  }
+}
+
+// The two lines on the size that's in use today, if it was given.
+fn current_lines(
+  fitted: Model,
+  device: Device,
+  patch_bytes: Positive,
+  winner: Positive,
+  current: Positive?,
+) -> Text {
+  proved require fitted.is_sound()
+
+  bytes = current else return ""
+  today = Choice { bytes, micros: fitted.update_micros(device, patch_bytes, bytes) }
+  best = Choice { bytes: winner, micros: fitted.update_micros(device, patch_bytes, winner) }
+  "current: {bytes} bytes, expected time {seconds(today.micros)}\n{advice_line(device, best, today)}"
+}
+
 const unsettled = "the fit was still improving when its steps ran out"
 const few_link_lines = "apart from the commonest length, there are fewer than 30 link lines"
 
@@ -220,8 +246,14 @@ pub fn heading(name: Str, device: Device) -> Text {
   "\ndevice {printf.replace_control_chars(name)}: {sizes}\n"
 }
 
-// Returns a device's parameters, its candidates, the winner and any warnings.
-fn tuning(samples: Samples, fit: Fit, device: Device, patch_bytes: Positive) -> Text {
+// Returns a device's parameters, its candidates, the winner, and any advice and warnings.
+fn tuning(
+  samples: Samples,
+  fit: Fit,
+  device: Device,
+  patch_bytes: Positive,
+  current: Positive?,
+) -> Text {
   proved require fit.model.is_sound()
 
   // The starred row and the winner's line both have the size that the search found.
@@ -232,14 +264,16 @@ fn tuning(samples: Samples, fit: Fit, device: Device, patch_bytes: Positive) -> 
     aligned(candidate_rows(fit.model, device, patch_bytes, fastest)),
     "\n",
     winner_line(fit.model, device, patch_bytes, fastest),
+    current_lines(fit.model, device, patch_bytes, fastest, current),
     warning_lines(warnings(samples, fit, min(fastest, patch_bytes))),
   ])
 
   winner = search.fastest_chunk(fit.model, device, patch_bytes)
   candidates = aligned(candidate_rows(fit.model, device, patch_bytes, winner))
   verdict = winner_line(fit.model, device, patch_bytes, winner)
+  comparison = current_lines(fit.model, device, patch_bytes, winner, current)
   doubts = warning_lines(warnings(samples, fit, min(winner, patch_bytes)))
-  "{parameters(fit)}\n{candidates}\n{verdict}{doubts}"
+  "{parameters(fit)}\n{candidates}\n{verdict}{comparison}{doubts}"
 }
 
 // What's printed below a device's heading.
@@ -251,6 +285,7 @@ pub fn outcome(
   device: Device,
   patch_bytes: Positive,
   goal: Goal,
+  current: Positive?,
 ) -> Outcome {
   // A device is tuned if it has lines of each kind, and from its own lines alone.
   claim result.is_tuned
@@ -262,7 +297,7 @@ pub fn outcome(
     by_name.get(name) is some(own)
       and result.text
         == if own.units.is_empty() {
-          tuning(own, descent.fit(Objective(own)), device, patch_bytes)
+          tuning(own, descent.fit(Objective(own)), device, patch_bytes, current)
         } else {
           fleet_tuning(own, descent.fit(Objective(own)), device, patch_bytes, goal)
         }
@@ -276,7 +311,7 @@ pub fn outcome(
 
   fit = descent.fit(whole)
   text = if samples.units.is_empty() {
-    tuning(samples, fit, device, patch_bytes)
+    tuning(samples, fit, device, patch_bytes, current)
   } else {
     fleet_tuning(samples, fit, device, patch_bytes, goal)
   }
@@ -289,14 +324,16 @@ pub spec fn sections(
   listed: [MapEntry<Text, Device>],
   patch_bytes: Positive,
   goal: Goal,
+  current: Positive?,
 ) -> [u8] {
   listed.flat_map(device => {
     heading(device.key, device.value).bytes
-      + outcome(by_name, device.key, device.value, patch_bytes, goal).text
+      + outcome(by_name, device.key, device.value, patch_bytes, goal, current).text
   })
 }
 
 // All that the tool prints to standard output.
-pub spec fn whole_text(read: Logs, patch_bytes: Positive, goal: Goal) -> [u8] {
-  line_counts(read).bytes + sections(read.samples, read.devices.entry_list(), patch_bytes, goal)
+pub spec fn whole_text(read: Logs, patch_bytes: Positive, goal: Goal, current: Positive?) -> [u8] {
+  line_counts(read).bytes
+    + sections(read.samples, read.devices.entry_list(), patch_bytes, goal, current)
 }

@@ -19,7 +19,7 @@ fn samples_with(transfers: [(Int, Int, Int)]) -> Samples {
 
 test "the parameters, each candidate and the winner" {
   device = Device { page_bytes: 100, buffer_bytes: 350, bits_per_second: 8000, ack_micros: 400_000 }
-  expect tuning(samples_with([(100, 30, 1), (300, 30, 5)]), fit, device, 600) == """
+  expect tuning(samples_with([(100, 30, 1), (300, 30, 5)]), fit, device, 600, none) == """
     fit:   4 steps, loss 2.5 -> 2.25
     erase: 500 us + 2000 us per page
     write: 100 us + 4 us per byte
@@ -56,7 +56,7 @@ test "the one starred row is the fastest, and the winner's line repeats it" (
   hazard = Line { fixed: 0.1, per_unit: F64(flakiness) / 10_000.0 }
   values = [500.0, 2000.0, 100.0, 4.0, hazard.fixed, hazard.per_unit]
   fitted = Fit { ..fit, model: Model { ..fit.model, hazard } }
-  text = tuning(samples_with([(100, 9, 1)]), fitted, device, patch_bytes)
+  text = tuning(samples_with([(100, 9, 1)]), fitted, device, patch_bytes, none)
   rows = text.split_text("\n\n").list()[1].lines()[1..].map(line => line.words().list())
 
   sizes = List.filled_by(buffer_bytes / page_bytes, i => (i + 1) * page_bytes)
