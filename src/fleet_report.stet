@@ -148,6 +148,29 @@ fn fleet_tables(units: [Unit], device: Device, patch_bytes: Positive, winner: Po
   "{candidates}\n{by_unit}\n{verdict}"
 }
 
+// The two lines on the size that's in use today, if it was given.
+fn fleet_current_lines(
+  units: [Unit],
+  goal: Goal,
+  device: Device,
+  patch_bytes: Positive,
+  winner: Positive,
+  current: Positive?,
+) -> Text {
+  bytes = current else return ""
+  times = fleet.times(units, device, patch_bytes, bytes)
+  today = Choice { bytes, micros: times.of_goal(goal) }
+  best = Choice {
+    bytes: winner,
+    micros: fleet.times(units, device, patch_bytes, winner).of_goal(goal),
+  }
+
+  mean = seconds(times.mean)
+  slowest = seconds(times.slowest)
+  verdict = advice_line(device, best, today)
+  "current: {bytes} bytes, mean time {mean}, slowest time {slowest}\n{verdict}"
+}
+
 // A shared unit isn't counted, since its model doesn't come from just its own lines.
 fn unit_warnings(units: [Unit], sent_bytes: Positive) -> List<Text> {
   dead = units.count(unit => unit.link == :own and unit.coverage.is_all_lost)
@@ -187,29 +210,33 @@ fn fleet_warnings(samples: Samples, fit: Fit, units: [Unit], sent_bytes: Positiv
   warnings(samples, overall_fit(fit, units), sent_bytes) + unit_warnings(units, sent_bytes)
 }
 
-// Returns a device's parameters, its candidates, its units, the winner and any warnings.
+// Returns a device's parameters, its candidates, its units, the winner, and any advice and
+// warnings.
 fn fleet_tuning(
   samples: Samples,
   fit: Fit,
   device: Device,
   patch_bytes: Positive,
   goal: Goal,
+  current: Positive?,
 ) -> Text {
   proved require fit.model.is_sound()
 
-  // The tables and the warnings are for the device's units, and the size that the search found.
+  // All that follows the fit is for the device's units, and the size that the search found.
   spec all = fleet.units_of(samples, fit.model)
   spec best = search.best_for_fleet(all, goal, device, patch_bytes)
   claim result == concat([
     parameters(fit),
     "\n",
     fleet_tables(all, device, patch_bytes, best),
+    fleet_current_lines(all, goal, device, patch_bytes, best, current),
     warning_lines(fleet_warnings(samples, fit, all, min(best, patch_bytes))),
   ])
 
   units = fleet.units_of(samples, fit.model)
   winner = search.best_for_fleet(units, goal, device, patch_bytes)
   tables = fleet_tables(units, device, patch_bytes, winner)
+  comparison = fleet_current_lines(units, goal, device, patch_bytes, winner, current)
   doubts = warning_lines(fleet_warnings(samples, fit, units, min(winner, patch_bytes)))
-  "{parameters(fit)}\n{tables}{doubts}"
+  "{parameters(fit)}\n{tables}{comparison}{doubts}"
 }

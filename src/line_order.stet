@@ -181,10 +181,11 @@ proof fn same_fleet_tuning(
   device: Device,
   patch_bytes: Positive,
   goal: Goal,
+  current: Positive?,
 ) {
   require a == b, fit.model.is_sound()
-  claim if fleet_tuning(a, fit, device, patch_bytes, goal) returns x
-      and fleet_tuning(b, fit, device, patch_bytes, goal) returns y {
+  claim if fleet_tuning(a, fit, device, patch_bytes, goal, current) returns x
+      and fleet_tuning(b, fit, device, patch_bytes, goal, current) returns y {
     x == y
   }
 
@@ -216,7 +217,7 @@ proof fn same_outcome(
   objective.same_objective(own_a, own_b)
   if Objective(own_a) returns whole and descent.fit(whole) returns fit {
     same_tuning(own_a, own_b, fit, device, patch_bytes, current)
-    same_fleet_tuning(own_a, own_b, fit, device, patch_bytes, goal)
+    same_fleet_tuning(own_a, own_b, fit, device, patch_bytes, goal, current)
   }
 }
 

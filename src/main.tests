@@ -1049,3 +1049,35 @@ test "the help gives the option for the current size" with scenarios {
     expect run_command("--help").stdout.contains("\n  --current-bytes N ")
   })
 }
+
+const example_fleet: Str = embed "../examples/fleet.log"
+
+// The winner is 1024 bytes on the mean, and 512 on the slowest time.
+test "a fleet's current size has both its times, and is judged on the goal" with scenarios {
+  (goal, current, times, advised) = each(
+    ("mean", 1536, "mean time 9.476 s, slowest time 17.545 s", "change to 1024"),
+    ("mean", 512, "mean time 10.716 s, slowest time 13.202 s", "change to 1024"),
+    ("slowest", 1536, "mean time 9.476 s, slowest time 17.545 s", "change to 512"),
+    ("slowest", 1024, "mean time 8.992 s, slowest time 13.712 s", "keep 1024"),
+    ("slowest", 512, "mean time 10.716 s, slowest time 13.202 s", "keep 512"),
+  )
+
+  with_tool(() => {
+    added = "current: {current} bytes, {times}\nadvice: {advised} bytes"
+    expect_advice("--patch-bytes 20000 --goal {goal}", example_fleet, current, added)
+  })
+}
+
+test "a fleet isn't told to keep a size that its device can't use" with scenarios {
+  (current, advised) = each((4096, "keep 4096"), (1300, "change to 1536"), (4608, "change to 1536"))
+  with_tool(() => {
+    added =
+      "current: {current} bytes, mean time 0.467 s, slowest time 0.467 s\nadvice: {advised} bytes"
+    expect_advice(
+      "--patch-bytes 1300 --goal {each(Goal.all).name}",
+      good_link("soil/1"),
+      current,
+      added,
+    )
+  })
+}

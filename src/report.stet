@@ -299,7 +299,7 @@ pub fn outcome(
         == if own.units.is_empty() {
           tuning(own, descent.fit(Objective(own)), device, patch_bytes, current)
         } else {
-          fleet_tuning(own, descent.fit(Objective(own)), device, patch_bytes, goal)
+          fleet_tuning(own, descent.fit(Objective(own)), device, patch_bytes, goal, current)
         }
   }
 
@@ -313,7 +313,7 @@ pub fn outcome(
   text = if samples.units.is_empty() {
     tuning(samples, fit, device, patch_bytes, current)
   } else {
-    fleet_tuning(samples, fit, device, patch_bytes, goal)
+    fleet_tuning(samples, fit, device, patch_bytes, goal, current)
   }
 
   Outcome { text, is_tuned: true }
