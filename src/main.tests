@@ -1081,3 +1081,78 @@ test "a fleet isn't told to keep a size that its device can't use" with scenario
     )
   })
 }
+
+// The update takes under half a millisecond at any size, so every time is printed as 0.000 s.
+test "the advice goes by the times before rounding" with scenarios {
+  name = each("soil", "soil/1")
+  log = "soil erase 512 0\nsoil write 512 0\n" + link_of(name, [(512, 9, 0), (4096, 9, 0)])
+  listed = "soil 512 4096 1000000000000 10\n"
+  with_tool(() => {
+    output = run_fleet("--patch-bytes 4096 --current-bytes 2048", log, listed)
+    expect output.stdout.contains(" time 0.000 s\ncurrent: 2048 bytes, ")
+    expect output.stdout.contains(" time 0.000 s\nadvice: change to 4096 bytes\n")
+  })
+}
+
+// The mean and the slowest time in seconds, for units with these parameters.
+fn plain_times(models: [List<F64>], device: Device, patch_bytes: Int, bytes: Int) -> (F64, F64) {
+  times = models.map(values => plain_seconds(values, device, patch_bytes, bytes))
+  (times.sum() / F64(times.size), times.max() else panic("there's a unit"))
+}
+
+// A plain version of the rules for a current size, which may be any size at all.
+test "the current size's lines agree with the table and with each unit's own lines" (
+  seed: u32,
+  goal: Goal,
+  is_fleet: Bool,
+) with scenarios {
+  var rng = random.new(seed)
+  tried =
+    any_attempts(edit rng).map(one => if is_fleet { one } else { Attempt { ..one, unit: "soil" } })
+  patch_bytes = [300, 1100, 20_000][rng.below(3)]
+  current = if rng.chance(0.7) { 512 * rng.between(1, 5) } else { rng.between(1, 3000) }
+  options = "--patch-bytes {patch_bytes} --goal {goal.name}"
+  device = devices.parse(fleet_device)["soil"]
+  with_tool(() => {
+    plain = run_fleet(options, log_of(tried))
+    output = run_fleet("{options} --current-bytes {current}", log_of(tried))
+    lines = output.stdout.lines()
+    at = lines.find_where(line => line.starts_with("winner: ")) else panic("the device was tuned")
+    expect lines[..at + 1] + lines[at + 3..] == plain.stdout.lines()
+    expect output.exit_code == plain.exit_code and output.stderr == plain.stderr
+
+    models = tried.group_by(one => one.unit).map((_, own) => {
+      parameters_in(as_one_device(options, if own.size >= 10 { own } else { tried }))
+    })
+
+    (mean, slowest) = plain_times(models, device, patch_bytes, current)
+    shown = lines[at + 1].words().list()
+    times = if is_fleet { [shown[5], "s", shown[9], "s"].list() } else { [shown[5], "s"].list() }
+    expect shows(shown[5], mean) and shows(times[times.size - 2], slowest)
+    expect lines[at + 1]
+      == if is_fleet {
+        "current: {current} bytes, mean time {times[0]} s, slowest time {times[2]} s"
+      } else {
+        "current: {current} bytes, expected time {times[0]} s"
+      }
+
+    for row in cells_of(plain.stdout.split_text("\n\n").list()[2]) {
+      if row[1] == "{current}" {
+        expect row[if is_fleet { 2 } else { 3 }..].join(" ").trim_suffix(" *") == times.join(" ")
+      }
+    }
+
+    winner = lines[at].words().get(1)?.to_int() else panic("it's a size")
+    (winner_mean, winner_slowest) = plain_times(models, device, patch_bytes, winner)
+    share = if goal == :mean { winner_mean / mean } else { winner_slowest / slowest }
+    keep = "advice: keep {current} bytes"
+    change = "advice: change to {winner} bytes"
+    if not [512, 1024, 1536, 2048].has(current) {
+      expect lines[at + 2] == change
+    } else if is_close(share, 0.95, 1e-4) {
+      expect lines[at + 2] == keep or lines[at + 2] == change  // The printed parameters can't tell.
+    } else {
+      expect lines[at + 2] == if share < 0.95 { change } else { keep }
+    }
+  })
+}

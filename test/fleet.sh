@@ -51,3 +51,11 @@ awk '
 
 # The same lines in another order give the same report.
 LC_ALL=C sort -r log | "$PROGRAM" --devices devices --patch-bytes 1000000 | diff out -
+
+# A current size of one page only adds the first row's times, and the advice to change.
+awk '
+  { print }
+  $1 == "1" { times = "mean time " $3 " s, slowest time " $5 " s" }
+  $1 == "winner:" { print "current: 256 bytes, " times "\nadvice: change to " $2 " bytes" }
+' out > advised
+"$PROGRAM" --devices devices --patch-bytes 1000000 --current-bytes 256 log | diff advised -
