@@ -9,7 +9,31 @@ const worthwhile_share = 0.95
 // A chunk size, with the time that it's judged by.
 pub data Choice { bytes: Positive, micros: ExpectedMicros }
 
+pub spec fn can_use(device: Device, bytes: Int) -> Bool {
+  bytes % device.page_bytes == 0 and device.page_bytes <= bytes <= device.buffer_bytes
+}
+
 pub fn size_to_use(device: Device, winner: Choice, current: Choice) -> Positive {
+  proved require can_use(device, winner.bytes)
+
+  // Whatever is in use today, the advised size is whole pages and fits the receive buffer.
+  claim result % device.page_bytes == 0
+  claim device.page_bytes <= result <= device.buffer_bytes
+
+  // A size that the device can use is changed exactly if the winner takes under 95% of its time.
+  claim result
+    == if can_use(device, current.bytes) and not (winner.micros < 0.95 * current.micros) {
+      current.bytes
+    } else {
+      winner.bytes
+    }
+
+  // So no round of testing is spent on leaving such a size for one that's no faster.
+  claim if can_use(device, current.bytes) and result != current.bytes {
+    winner.micros < current.micros
+  }
+
+  prove worthwhile_share * current.micros <= current.micros
   is_allowed = current.bytes % device.page_bytes == 0 and current.bytes <= device.buffer_bytes
   is_worthwhile = winner.micros < worthwhile_share * current.micros
   if is_allowed and not is_worthwhile { current.bytes } else { winner.bytes }

@@ -157,6 +157,29 @@ fn fleet_current_lines(
   winner: Positive,
   current: Positive?,
 ) -> Text {
+  proved require advice.can_use(device, winner)
+
+  // The times are those that a row for that size has, and the advice goes by the goal's.
+  claim if current is some(size) {
+    now = fleet.times(units, device, patch_bytes, size)
+    least = fleet.times(units, device, patch_bytes, winner).of_goal(goal)
+    result
+      == "current: ".bytes
+        + signed_decimal(size)
+        + " bytes, mean time "
+        + seconds(now.mean)
+        + ", slowest time "
+        + seconds(now.slowest)
+        + "\n"
+        + advice_line(
+          device,
+          Choice { bytes: winner, micros: least },
+          Choice { bytes: size, micros: now.of_goal(goal) },
+        )
+  } else {
+    result.is_empty()
+  }
+
   bytes = current else return ""
   times = fleet.times(units, device, patch_bytes, bytes)
   today = Choice { bytes, micros: times.of_goal(goal) }

@@ -1,6 +1,6 @@
 // The text that the tool prints.
 
-part fleet_report, line_order
+part current_size, fleet_report, line_order
 
 import printf
 import unicode
@@ -120,6 +120,16 @@ fn winner_line(fitted: Model, device: Device, patch_bytes: Positive, winner: Pos
 }
 
 fn advice_line(device: Device, winner: Choice, current: Choice) -> Text {
+  proved require advice.can_use(device, winner.bytes)
+
+  // It names the size that was decided on, and only says "keep" of the current one.
+  spec size = advice.size_to_use(device, winner, current)
+  claim if size == current.bytes {
+    result == "advice: keep ".bytes + signed_decimal(size) + " bytes\n"
+  } else {
+    result == "advice: change to ".bytes + signed_decimal(size) + " bytes\n"
+  }
+
   bytes = advice.size_to_use(device, winner, current)
   if bytes == current.bytes {
     "advice: keep {bytes} bytes\n"
@@ -136,7 +146,26 @@ fn current_lines(
   winner: Positive,
   current: Positive?,
 ) -> Text {
-  proved require fitted.is_sound()
+  proved require fitted.is_sound() and advice.can_use(device, winner)
+
+  // The time is the one that a row for that size has, and the advice goes by it before rounding.
+  claim if current is some(size) {
+    micros = fitted.update_micros(device, patch_bytes, size)
+    least = fitted.update_micros(device, patch_bytes, winner)
+    result
+      == "current: ".bytes
+        + signed_decimal(size)
+        + " bytes, expected time "
+        + seconds(micros)
+        + "\n"
+        + advice_line(
+          device,
+          Choice { bytes: winner, micros: least },
+          Choice { bytes: size, micros },
+        )
+  } else {
+    result.is_empty()
+  }
 
   bytes = current else return ""
   today = Choice { bytes, micros: fitted.update_micros(device, patch_bytes, bytes) }

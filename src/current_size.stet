@@ -1,0 +1,55 @@
+// Proofs that the current size's line agrees with the table, and that it disturbs no other line.
+
+part of report
+
+// If the current size has a row, its line shows that row's time.
+pub proof fn current_line_repeats_its_row(
+  fitted: Model,
+  device: Device,
+  patch_bytes: Positive,
+  winner: Positive,
+  pages: Positive,
+  current: Positive,
+) {
+  require fitted.is_sound(), advice.can_use(device, winner), current == pages * device.page_bytes
+  claim if candidate_row(fitted, device, patch_bytes, pages, winner) returns row
+      and current_lines(fitted, device, patch_bytes, winner, current) returns lines {
+    start = "current: ".bytes + row[1] + " bytes, expected time " + row[3] + "\n"
+    lines.bytes[..start.size] == start
+  }
+}
+
+// A fleet's shows both of that row's times.
+pub proof fn fleet_current_line_repeats_its_row(
+  units: [Unit],
+  goal: Goal,
+  device: Device,
+  patch_bytes: Positive,
+  winner: Positive,
+  pages: Positive,
+  current: Positive,
+) {
+  require advice.can_use(device, winner), current == pages * device.page_bytes
+  claim if fleet_row(units, device, patch_bytes, pages, winner) returns row
+      and fleet_current_lines(units, goal, device, patch_bytes, winner, current) returns lines {
+    start =
+      "current: ".bytes + row[1] + " bytes, mean time " + row[2] + ", slowest time " + row[3] + "\n"
+    lines.bytes[..start.size] == start
+  }
+}
+
+// The current size doesn't decide whether a device is tuned, and adds nothing to one that isn't.
+// For one that is, `tuning` and `fleet_tuning` claim that it only goes into its own two lines.
+pub proof fn untuned_device_gets_no_advice(
+  by_name: Map<Text, Samples>,
+  name: Text,
+  device: Device,
+  patch_bytes: Positive,
+  goal: Goal,
+  current: Positive,
+) {
+  claim if outcome(by_name, name, device, patch_bytes, goal, none) returns plain
+      and outcome(by_name, name, device, patch_bytes, goal, current) returns advised {
+    advised.is_tuned == plain.is_tuned and (plain.is_tuned or advised.text == plain.text)
+  }
+}
