@@ -1145,14 +1145,13 @@ test "the current size's lines agree with the table and with each unit's own lin
     winner = lines[at].words().get(1)?.to_int() else panic("it's a size")
     (winner_mean, winner_slowest) = plain_times(models, device, patch_bytes, winner)
     share = if goal == :mean { winner_mean / mean } else { winner_slowest / slowest }
-    keep = "advice: keep {current} bytes"
-    change = "advice: change to {winner} bytes"
-    if not [512, 1024, 1536, 2048].has(current) {
-      expect lines[at + 2] == change
-    } else if is_close(share, 0.95, 1e-4) {
-      expect lines[at + 2] == keep or lines[at + 2] == change  // The printed parameters can't tell.
+    is_allowed = [512, 1024, 1536, 2048].has(current)
+    is_near = is_close(share, 0.95, 1e-4)  // The printed parameters can't tell which side it's on.
+    if lines[at + 2] == "advice: keep {current} bytes" {
+      expect is_allowed and (share >= 0.95 or is_near)
     } else {
-      expect lines[at + 2] == if share < 0.95 { change } else { keep }
+      expect lines[at + 2] == "advice: change to {winner} bytes"
+      expect not is_allowed or share < 0.95 or is_near
     }
   })
 }
