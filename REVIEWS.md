@@ -46,3 +46,35 @@ README.md or NOTES.md names or allows each of these, so I don't count them as bu
 5. **A unit that never lost a chunk can look like the worst.** Add ten of `soil/50 link 16 ok` to the fleet log. That unit is shown as the slowest, losing 77.43%, and the winner becomes 512. The only warning is that the winner is outside one unit's lengths.
 6. **One link line can pick the size, with no warning.** With the field log's erases and writes, 450 link lines at 4096 bytes and 50 at 4095, half of each lost, `soil link 320 ok` gives 2048 bytes and `soil link 320 lost` gives 4096.
 7. **A last line that's cut short is used.** End the field log with `soil erase 4096 1` and no line ending, and the time falls from 82.844 s to 81.796 s, with no warning. The winner stayed in each case that I tried.
+
+## 2027-01-07, at a4e0df2
+A second review of the same code, looking where the first didn't. I found no new bug. The three above still stand, since no code has changed, and there are six more gaps.
+
+### What I tried
+- 4,000 drawn runs, with 7,500 tuned devices, against a separate implementation of the counts, standard error, the exit code, every warning and the units' figures. They had devices named inside one another (`a`, `a/1`, `a/1/2`, `/`) or like keywords, near-miss lines, and input that came a few bytes at a time. All agreed.
+- 100,000 drawn fits, with up to millions of lines at a length, against exact least squares and a separate likelihood search. None panicked or took over 26 steps. All were within 0.1%, but for eight link fits, which each had a length with at most 12 lines beside one with hundreds or more. Six of those were within 0.4%. The other two had lost every chunk, at lengths under 5 bytes apart.
+- A 130 s pause in the input and in the output's reader, named pipes, `-` twice, odd file names, signals, and closed or full standard error.
+- 2^63 - 1 in each field of the device list, and as a logged length.
+- Size: 40,000 log files took 1 s, a 1 GB line 2 s, and a million candidates 1 s. 20,000 units with 65,536 candidates took 87 s, in line with what README.md says.
+
+### Gaps, for the owner to decide
+The documents name or allow each of these. The logs are as above, and the numbers go on from that list.
+
+**8. `--goal slowest` can follow luck, and tell you to leave the best size, with no warning.** Here 2,000 units all have the same link, and 12 lines each.
+
+    { grep -v link examples/field.log
+      awk 'BEGIN { x = 1; for (i = 0; i < 24000; i++) { n = 512 * 2 ^ (i % 4); x = x * 16807 % 2147483647
+        print "soil/" int(i / 12), "link", n, (x / 2147483647 < exp(-0.01 - 0.00003 * n) ? "ok" : "lost") } }'
+    } | tmp/main --devices examples/devices.txt --patch-bytes 200000 --goal slowest --current-bytes 4096
+
+On that link, 4096 bytes is best for every unit, at 52.6 s. The program shows a slowest time of 128.866 s there, and says `change to 2048 bytes`. All ten seeds that I tried said to change, to sizes that are 7% to 28% slower for every unit. `--goal mean` said to keep in all ten. README.md says that one `own` model can be far off, but not that this goal picks out the one that's furthest off.
+
+**9. One erase at a nearby length silences a warning, and turns the advice.** Leave out the field log's erases below 4096 bytes, and `--current-bytes 1024` gets `keep`, with the warning of one length. Add `soil erase 3584 170000`, which is only 15% slow, and it gets `change to 2048 bytes`, with no warning. The gain is shown as 17%, and is 2% by the whole field log. Logs from a gateway that sends one size, and a short last chunk, have this shape.
+
+**10. The same log twice can hide a stall, or give a unit its own link.** Add `soil erase 2048 30000000` to the field log, and the winner is 3072, with a warning. Name that log twice, and it's still 3072, with none. Add five of `soil/40 link 512 lost` to the fleet log, and the winner is 1024, but 512 if it's named twice, with a warning.
+
+**11. Times that overflow keep the worst size.** Use the device `soil 4096 16384 50000 120000` and `--patch-bytes 200000 --current-bytes 16384` on the fleet log, and the advice is to change to 4096. Add ten of `soil/40 link 16 lost`, and both sizes show `over 1e+302 s`, and the advice is `keep 16384 bytes`, though that is by far the slowest size for the fleet. There's a warning of the dead unit.
+
+**12. A unit's name can drop it from the fleet.** In the fleet log, rename `soil/17` to `soil/north/17`, or to `soil/café` in Latin-1. Its 12 lines are rejected and counted, the exit code is 0, and the winner goes from 1024 to 3584, where that unit is nearly five times slower.
+
+**13. The winner's pages get a comma from 1,000 up.** The field log with the device `soil 1 4096 50000 120000` gives `winner: 1563 bytes (1,563 pages)`. The tables have no commas, so a script that reads the line may not expect one.
