@@ -1155,3 +1155,59 @@ test "the current size's lines agree with the table and with each unit's own lin
     }
   })
 }
+
+// An erase and a write at each length, with no noise.
+fn exact_flash(name: Str, lengths: [Int]) -> Text {
+  lengths.map(n => "{name} erase {n} {1800 + 41 * n}\n{name} write {n} {400 + 5 * n}\n").join("")
+}
+
+fn luck_warning(lines: Int) -> Text {
+  "the slowest unit has only {lines} link lines, so the winner may follow its luck"
+}
+
+// What's printed for each device, from its winner's line on.
+fn verdicts(output: CommandResult) -> List<Text> {
+  output.stdout.split_text("\n\n")
+    .filter(block => block.starts_with("winner: "))
+    .map(block => "{block.trim_end()}")
+}
+
+test "the slowest goal warns last of all if its unit has few lines" with scenarios {
+  log = exact_flash("soil", [512, 2048])
+    + link_of("soil/1", [(512, 6, 0), (2048, 6, 0)])
+    + link_of("soil/2", [(512, 6, 0), (2048, 5, 1)])
+    + link_of("soil/3", [(512, 6, 0), (2048, 3, 3)])
+  with_tool(() => {
+    output = run_fleet("--patch-bytes 200000 --goal slowest --current-bytes 2048", log)
+    expect output.exit_code == 0
+    expect output.stdout.ends_with("""
+      winner: 1536 bytes (3 pages), mean time 68.607 s, slowest time 81.720 s
+      current: 2048 bytes, mean time 67.773 s, slowest time 85.466 s
+      advice: keep 2048 bytes
+      warning: {few_lines}
+      warning: the slowest unit has only 12 link lines, so the winner may follow its luck
+
+      """)
+  })
+}
+
+test "a slowest unit with 99 lines gets the warning, but not one with 100 or a shared link"
+    with scenarios {
+  log = ["a", "b", "c"].map(name => exact_flash(name, [512, 2048])).join("")
+    + link_of("a/1", [(512, 40, 10), (2048, 24, 25)])
+    + link_of("a/2", [(512, 5, 0), (2048, 4, 1)])
+    + link_of("b/1", [(512, 40, 10), (2048, 25, 25)])
+    + link_of("b/2", [(512, 5, 0), (2048, 4, 1)])
+    + link_of("c/1", [(512, 28, 2), (2048, 24, 6)])
+    + link_of("c/2", [(512, 1, 3), (2048, 1, 4)])
+  listed = ["a", "b", "c"].map(name => fleet_device.replace("soil", name)).join("")
+  with_tool(() => {
+    output = run_fleet("--patch-bytes 20000 --goal slowest", log, listed)
+    expect output.exit_code == 0
+    expect verdicts(output) == [
+      "winner: 1024 bytes (2 pages), mean time 8.248 s, slowest time 9.204 s\nwarning: {luck_warning(99)}",
+      "winner: 1024 bytes (2 pages), mean time 8.221 s, slowest time 9.150 s",
+      "winner: 2048 bytes (4 pages), mean time 6.797 s, slowest time 7.120 s",
+    ]
+  })
+}
