@@ -1211,3 +1211,27 @@ test "a slowest unit with 99 lines gets the warning, but not one with 100 or a s
     ]
   })
 }
+
+// Units are often alike here, so that their names decide which of them is first.
+test "the warning of luck goes by the goal and the first row of the units' table" (
+  seed: u32,
+  goal: Goal,
+) with scenarios {
+  var rng = random.new(seed), log = flash_of("soil")
+  for unit in ["soil/2", "soil", "soil/10", "soil/1"][..rng.between(1, 4)] {
+    lines = [1, 9, 10, 12, 99, 100, 101][rng.below(7)]
+    lost = [0, 0, lines / 4, lines][rng.below(4)]
+    log.add(link_of(unit, [([512, 2048][rng.below(2)], lines - lost, lost)]))
+  }
+
+  patch_bytes = [300, 1100, 20_000][rng.below(3)]
+  with_tool(() => {
+    output = run_fleet("--patch-bytes {patch_bytes} --goal {goal.name}", log)
+    first = cells_of(output.stdout.split_text("\n\n").list()[3])[0]
+    lines = first[1].to_int() else panic("it's a count")
+    is_due = goal == :slowest and first[2] == "own" and lines < 100
+    expect output.exit_code == 0
+    expect output.stdout.count("luck") == Int(is_due)
+    expect output.stdout.ends_with("\nwarning: {luck_warning(lines)}\n") == is_due
+  })
+}
