@@ -23,7 +23,8 @@
 - A unit with 10 or more used link lines has its own link model. The others share the device's, which is fitted from all its lines, and all use the device's erase and write models.
 - A fleet of over 20,000 units isn't refused.
 - Units are listed slowest first by their times before rounding, and equals by their names' bytes as logged. So two that show the same time may not be in order of name.
-- A fleet's warnings count only `own` units, out of all its units, and say "units" even of one. The other warnings go by all the device's lines, but the one for an unsettled fit covers units' fits too.
+- With `--goal slowest`, a fleet's last warning is of luck, if the first unit in its table is `own` and has fewer than 100 used link lines. Other units don't count for that, even if they're as slow.
+- The warnings that count a fleet's units count only `own` ones, out of all its units, and say "units" even of one. A device's warnings go by all the device's lines, but the one for an unsettled fit covers units' fits too.
 - A lost chunk costs its time on the air and the wait for the acknowledgement, but no second erase or write.
 - The bit rate and the acknowledgement time are given in the device list, and aren't fitted.
 - A log that's named twice counts twice, even through a link.

@@ -2,6 +2,9 @@
 
 part of report
 
+// With fewer link lines than this, a unit may be the slowest by luck.
+const min_trusted_lines = 100
+
 fn fleet_row(
   units: [Unit],
   device: Device,
@@ -220,17 +223,54 @@ fn overall_fit(fit: Fit, units: [Unit]) -> Fit {
   Fit { ..fit, is_settled: fit.is_settled and units.all(unit => unit.is_settled) }
 }
 
+// The unit that the goal picks out, if it picks one. That's the first in the table.
+fn deciding_unit(
+  units: [Unit],
+  goal: Goal,
+  device: Device,
+  patch_bytes: Positive,
+  winner: Positive,
+) -> Unit? {
+  claim (result is not none) == (goal == :slowest)
+  claim if result is some(unit) {
+    identical(unit, slowest_first(units, device, patch_bytes, winner)[0])
+  }
+
+  if goal == :slowest { slowest_first(units, device, patch_bytes, winner)[0] } else { none }
+}
+
+fn luck_warning(lines: Int) -> Text {
+  "the slowest unit has only {lines} link lines, so the winner may follow its luck"
+}
+
 // The reasons to doubt a fleet's winner.
-fn fleet_warnings(samples: Samples, fit: Fit, units: [Unit], sent_bytes: Positive) -> List<Text> {
+fn fleet_warnings(
+  samples: Samples,
+  fit: Fit,
+  units: [Unit],
+  sent_bytes: Positive,
+  decider: Unit?,
+) -> List<Text> {
   claim (fit.is_settled and every unit in units { unit.is_settled }) or result.has(unsettled)
   claim names_odd_lines(result, samples)
 
-  // The device's own warnings come first.
+  // The device's own warnings come first, and one of luck comes last.
   spec overall = overall_fit(fit, units)
+  spec others = warnings(samples, overall, sent_bytes) + unit_warnings(units, sent_bytes)
   claim warnings(samples, overall, sent_bytes) returns _
-    and identical(result, warnings(samples, overall, sent_bytes) + unit_warnings(units, sent_bytes))
+  claim if decider is some(unit) and unit.link == :own and unit.lines < 100 {
+    identical(result, others + [luck_warning(unit.lines)])
+  } else {
+    identical(result, others)
+  }
 
-  warnings(samples, overall_fit(fit, units), sent_bytes) + unit_warnings(units, sent_bytes)
+  var found =
+    warnings(samples, overall_fit(fit, units), sent_bytes) + unit_warnings(units, sent_bytes)
+  if decider is some(unit) and unit.link == :own and unit.lines < min_trusted_lines {
+    found.push(luck_warning(unit.lines))
+  }
+
+  found
 }
 
 // Returns a device's parameters, its candidates, its units, the winner, and any advice and
@@ -248,18 +288,20 @@ fn fleet_tuning(
   // All that follows the fit is for the device's units, and the size that the search found.
   spec all = fleet.units_of(samples, fit.model)
   spec best = search.best_for_fleet(all, goal, device, patch_bytes)
+  spec picked = deciding_unit(all, goal, device, patch_bytes, best)
   claim result == concat([
     parameters(fit),
     "\n",
     fleet_tables(all, device, patch_bytes, best),
     fleet_current_lines(all, goal, device, patch_bytes, best, current),
-    warning_lines(fleet_warnings(samples, fit, all, min(best, patch_bytes))),
+    warning_lines(fleet_warnings(samples, fit, all, min(best, patch_bytes), picked)),
   ])
 
   units = fleet.units_of(samples, fit.model)
   winner = search.best_for_fleet(units, goal, device, patch_bytes)
   tables = fleet_tables(units, device, patch_bytes, winner)
   comparison = fleet_current_lines(units, goal, device, patch_bytes, winner, current)
-  doubts = warning_lines(fleet_warnings(samples, fit, units, min(winner, patch_bytes)))
+  decider = deciding_unit(units, goal, device, patch_bytes, winner)
+  doubts = warning_lines(fleet_warnings(samples, fit, units, min(winner, patch_bytes), decider))
   "{parameters(fit)}\n{tables}{comparison}{doubts}"
 }

@@ -164,10 +164,11 @@ proof fn same_fleet_warnings(
   fit: Fit,
   units: [Unit],
   sent_bytes: Positive,
+  decider: Unit?,
 ) {
   require a == b
-  claim if fleet_warnings(a, fit, units, sent_bytes) returns x
-      and fleet_warnings(b, fit, units, sent_bytes) returns y {
+  claim if fleet_warnings(a, fit, units, sent_bytes, decider) returns x
+      and fleet_warnings(b, fit, units, sent_bytes, decider) returns y {
     identical(x, y)
   }
 
@@ -191,8 +192,9 @@ proof fn same_fleet_tuning(
 
   fleet.same_units(a, b, fit.model)
   if fleet.units_of(a, fit.model) returns units
-      and search.best_for_fleet(units, goal, device, patch_bytes) returns winner {
-    same_fleet_warnings(a, b, fit, units, min(winner, patch_bytes))
+      and search.best_for_fleet(units, goal, device, patch_bytes) returns winner
+      and deciding_unit(units, goal, device, patch_bytes, winner) returns decider {
+    same_fleet_warnings(a, b, fit, units, min(winner, patch_bytes), decider)
   }
 }
 

@@ -640,6 +640,7 @@ test "the goal may be the least slowest time" with scenarios {
        soil/1     40   own    6.10%   9.545 s        2048    5.898 s
 
       winner: 512 bytes (1 page), mean time 10.951 s, slowest time 13.202 s
+      warning: {luck_warning(12)}
 
       """)
   })
@@ -746,6 +747,7 @@ test "a winner above the patch's size is judged by the patch's" with scenarios {
       winner: 1024 bytes (2 pages), mean time 0.350 s, slowest time 0.380 s
       warning: apart from the commonest length, there are fewer than 30 link lines
       warning: for 1 of 2 units, the winner is outside the lengths in the link lines
+      warning: {luck_warning(10)}
 
       """)
   })
@@ -830,6 +832,7 @@ test "a device with no other unit than its name, or that can't be tuned, isn't a
       warning: the erase lines have one length, so no fixed part was fitted
       warning: the write lines have one length, so no fixed part was fitted
       warning: apart from the commonest length, there are fewer than 30 link lines
+      warning: {luck_warning(12)}
 
       device gate: 512-byte pages, 512-byte buffer
       not tuned: the logs have no usable erase line for it

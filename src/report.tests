@@ -133,10 +133,11 @@ test "a unit's fit that didn't settle gets the warning, once" {
   samples = samples_with(rows)
   settled = Unit("soil/1", tallies(rows), fit.model)
   cut_short = Unit("soil/2", tallies(rows), fit.model, max_steps: 1)
-  expect fleet_warnings(samples, fit, [settled], 100).is_empty()
-  expect fleet_warnings(samples, Fit { ..fit, is_settled: false }, [settled], 100) == [unsettled]
+  expect fleet_warnings(samples, fit, [settled], 100, none).is_empty()
+  expect fleet_warnings(samples, Fit { ..fit, is_settled: false }, [settled], 100, none)
+    == [unsettled]
   pooled = Fit { ..fit, is_settled: each(true, false) }
-  expect fleet_warnings(samples, pooled, [settled, cut_short], 100) == [unsettled]
+  expect fleet_warnings(samples, pooled, [settled, cut_short], 100, none) == [unsettled]
 }
 
 test "a unit's name is printed as safely as a device's" {
