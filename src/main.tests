@@ -1238,3 +1238,46 @@ test "the warning of luck goes by the goal and the first row of the units' table
     expect output.stdout.ends_with("\nwarning: {luck_warning(lines)}\n") == is_due
   })
 }
+
+fn advice_in(output: CommandResult) -> List<Text> {
+  output.stdout.lines().filter_map(line => "{try line.strip_prefix("advice: ")}")
+}
+
+test "the advice says why a size can't be kept, and the buffer comes first" with scenarios {
+  log = ["a", "b", "c", "d"]
+    .map(name => exact_flash(name, [256, 1024]) + link_of(name, [(256, 26, 4), (1024, 22, 8)]))
+    .join("")
+  listed = """
+    a 512 1024 50000 120000
+    b 1024 4096 50000 120000
+    c 1024 1024 50000 120000
+    d 512 1536 50000 120000
+    """
+  with_tool(() => {
+    output = run_fleet("--patch-bytes 200000 --current-bytes 1536", log, listed)
+    expect output.exit_code == 0
+    expect output.stdout.contains("84.961 s\ncurrent: 1536 bytes, expected time 81.837 s\n")
+    expect advice_in(output) == [
+      "change to 1024 bytes, since 1536 is above the receive buffer",
+      "change to 2048 bytes, since 1536 is not a whole number of pages",
+      "change to 1024 bytes, since 1536 is above the receive buffer",
+      "keep 1536 bytes",
+    ]
+  })
+}
+
+test "a fleet is told why too, though the times are equal" with scenarios {
+  log = exact_flash("soil", [512, 2048])
+    + link_of("soil/1", [(512, 19, 1), (2048, 18, 2)])
+    + link_of("soil/2", [(512, 9, 1), (2048, 8, 2)])
+  with_tool(() => {
+    output = run_fleet("--patch-bytes 1300 --current-bytes 1400", log)
+    expect output.exit_code == 0
+    expect output.stdout.ends_with("""
+      winner: 1536 bytes (3 pages), mean time 0.449 s, slowest time 0.467 s
+      current: 1400 bytes, mean time 0.449 s, slowest time 0.467 s
+      advice: change to 1536 bytes, since 1400 is not a whole number of pages
+
+      """)
+  })
+}
