@@ -122,12 +122,19 @@ fn winner_line(fitted: Model, device: Device, patch_bytes: Positive, winner: Pos
 fn advice_line(device: Device, winner: Choice, current: Choice) -> Text {
   proved require advice.can_use(device, winner.bytes)
 
-  // It names the size that was decided on, and only says "keep" of the current one.
+  // It names the size that was decided on, and only says "keep" of the current one. It gives a
+  // reason to change exactly if the device can't use that one, whatever the times are.
   spec size = advice.size_to_use(device, winner, current)
-  claim if size == current.bytes {
+  spec change = "advice: change to ".bytes + signed_decimal(size) + " bytes"
+  spec since = change + ", since " + signed_decimal(current.bytes)
+  claim if current.bytes > device.buffer_bytes {
+    result == since + " is above the receive buffer\n"
+  } else if current.bytes % device.page_bytes != 0 {
+    result == since + " is not a whole number of pages\n"
+  } else if size == current.bytes {
     result == "advice: keep ".bytes + signed_decimal(size) + " bytes\n"
   } else {
-    result == "advice: change to ".bytes + signed_decimal(size) + " bytes\n"
+    result == change + "\n"
   }
 
   bytes = advice.size_to_use(device, winner, current)
