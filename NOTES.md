@@ -1,10 +1,10 @@
 # Notes
 
 ## Open questions
-- What's the advice if `--current-bytes` isn't a whole number of a device's pages, or is above its receive buffer? The 95% rule alone could say to keep it, which would break rule 1. So for now the advice there is always to change to the winner, even if the `current` line shows a lower time.
+None.
 
 ## Rules that must always hold
-1. The chunk I'm told to use is a whole number of flash pages, at least one, and fits my device's receive buffer. That goes for the advice as well as the winner.
+1. The chunk I'm told to use is a whole number of flash pages, at least one, and fits my device's receive buffer. That goes for the winner, and for any size that I'm told to keep or to change to.
 2. No other allowed size has a lower expected update time than the winner. For a fleet, none does better on my goal, and every unit counts once in it, however many lines it has.
 3. A fitted failure probability is never zero and never one, and no fitted parameter is negative, infinite or NaN.
 4. No fitting step is kept if it raises the loss on my logs.
@@ -34,7 +34,7 @@
 - The candidates stop at the first size that holds the whole patch, since larger ones take the same time. That row's P(lost) is for the patch's own length.
 - An erase of part of a page counts as a whole page, in the logs, in a patch's last chunk, and in each chunk of a current size that isn't whole pages.
 - With `--current-bytes`, a tuned device's `current` and `advice` lines come between its winner's line and its warnings. The advice is to change if the winner's time is below 95% of the current size's, before rounding, and for a fleet on the goal. At exactly 95%, it's to keep.
-- A current size that isn't whole pages or doesn't fit the buffer is never kept, even if it holds the whole patch. It still gets its times, and doesn't change the exit code.
+- A current size that isn't whole pages or doesn't fit the buffer is never kept, even if it holds the whole patch, and the advice says why, whatever the times are. If both apply, it gives only the buffer. Such a size still gets its times, and doesn't change the exit code.
 - Two times that are both printed as `over 1e+302 s` count as equal, so an allowed current size is then kept.
 - `--current-bytes` is read as `--patch-bytes` is, so a number above 2^63 - 1 is a bad option.
 - A rejected line is counted under one reason. An unknown device comes before a negative duration, and a line that hasn't four fields, or whose duration isn't a 64-bit whole number, is malformed. Out of range comes last, so a line only gets that reason if it has no other.

@@ -13,6 +13,17 @@ pub spec fn can_use(device: Device, bytes: Int) -> Bool {
   bytes % device.page_bytes == 0 and device.page_bytes <= bytes <= device.buffer_bytes
 }
 
+// Why a device can't use a chunk size.
+pub type Misfit = above_buffer | part_page
+
+// If both apply, it's the buffer.
+pub fn misfit(device: Device, bytes: Positive) -> Misfit? {
+  claim (result is none) == can_use(device, bytes)
+
+  if bytes > device.buffer_bytes { return :above_buffer }
+  if bytes % device.page_bytes != 0 { :part_page } else { none }
+}
+
 pub fn size_to_use(device: Device, winner: Choice, current: Choice) -> Positive {
   proved require can_use(device, winner.bytes)
 
@@ -34,7 +45,7 @@ pub fn size_to_use(device: Device, winner: Choice, current: Choice) -> Positive 
   }
 
   prove worthwhile_share * current.micros <= current.micros
-  is_allowed = current.bytes % device.page_bytes == 0 and current.bytes <= device.buffer_bytes
+  is_allowed = misfit(device, current.bytes) is none
   is_worthwhile = winner.micros < worthwhile_share * current.micros
   if is_allowed and not is_worthwhile { current.bytes } else { winner.bytes }
 }

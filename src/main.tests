@@ -1002,8 +1002,10 @@ test "a current size that holds the whole patch sends it as one chunk" with scen
 
 test "a current size that the device can't use is changed, though it's as fast" with scenarios {
   current = each(1300, 4095, 4608, Int.max_value())
+  reason = if current > 4096 { "above the receive buffer" } else { "not a whole number of pages" }
   with_tool(() => {
-    added = "current: {current} bytes, expected time 0.467 s\nadvice: change to 1536 bytes"
+    added = "current: {current} bytes, expected time 0.467 s\n"
+      + "advice: change to 1536 bytes, since {current} is {reason}"
     expect_advice("--patch-bytes 1300", good_link("soil"), current, added)
   })
 }
@@ -1072,10 +1074,14 @@ test "a fleet's current size has both its times, and is judged on the goal" with
 }
 
 test "a fleet isn't told to keep a size that its device can't use" with scenarios {
-  (current, advised) = each((4096, "keep 4096"), (1300, "change to 1536"), (4608, "change to 1536"))
+  (current, advised) = each(
+    (4096, "keep 4096 bytes"),
+    (1300, "change to 1536 bytes, since 1300 is not a whole number of pages"),
+    (4608, "change to 1536 bytes, since 4608 is above the receive buffer"),
+  )
+
   with_tool(() => {
-    added =
-      "current: {current} bytes, mean time 0.467 s, slowest time 0.467 s\nadvice: {advised} bytes"
+    added = "current: {current} bytes, mean time 0.467 s, slowest time 0.467 s\nadvice: {advised}"
     expect_advice(
       "--patch-bytes 1300 --goal {each(Goal.all).name}",
       good_link("soil/1"),
@@ -1153,7 +1159,9 @@ test "the current size's lines agree with the table and with each unit's own lin
     if lines[at + 2] == "advice: keep {current} bytes" {
       expect is_allowed and (share >= 0.95 or is_near)
     } else {
-      expect lines[at + 2] == "advice: change to {winner} bytes"
+      flaw = if current > 2048 { "above the receive buffer" } else { "not a whole number of pages" }
+      reason = if is_allowed { "" } else { ", since {current} is {flaw}" }
+      expect lines[at + 2] == "advice: change to {winner} bytes{reason}"
       expect not is_allowed or share < 0.95 or is_near
     }
   })

@@ -138,11 +138,14 @@ fn advice_line(device: Device, winner: Choice, current: Choice) -> Text {
   }
 
   bytes = advice.size_to_use(device, winner, current)
-  if bytes == current.bytes {
-    "advice: keep {bytes} bytes\n"
-  } else {
-    "advice: change to {bytes} bytes\n"
+  if bytes == current.bytes { return "advice: keep {bytes} bytes\n" }
+  reason = match advice.misfit(device, current.bytes) {
+    some(:above_buffer) => ", since {current.bytes} is above the receive buffer"
+    some(:part_page) => ", since {current.bytes} is not a whole number of pages"
+    none => ""
   }
+
+  "advice: change to {bytes} bytes{reason}\n"
 }
 
 // The two lines on the size that's in use today, if it was given.
