@@ -1289,3 +1289,43 @@ test "a fleet is told why too, though the times are equal" with scenarios {
       """)
   })
 }
+
+const no_advice = "none, since the times are too long to compare"
+
+test "there's no advice if a dead unit makes every time too long" with scenarios {
+  log = exact_flash("soil", [4096, 8192])
+    + link_of("soil/1", [(4096, 27, 3), (8192, 24, 6)])
+    + link_of("soil/40", [(16, 0, 10)])
+  current = each(16384, 4096)
+  options = "--patch-bytes 200000 --current-bytes {current} --goal {each(Goal.all).name}"
+  with_tool(() => {
+    output = run_fleet(options, log, "soil 4096 16384 50000 120000\n")
+    expect output.exit_code == 0
+    expect output.stdout.contains("""
+      winner: 4096 bytes (1 page), mean time over 1e+302 s, slowest time over 1e+302 s
+      current: {current} bytes, mean time over 1e+302 s, slowest time over 1e+302 s
+      advice: {no_advice}
+      warning: for 1 of 2 units, every logged chunk was lost
+      """)
+  })
+}
+
+test "a size that can't be used, or whose time alone is too long, is still changed" with scenarios {
+  log = exact_flash("a", [2048, 4096])
+    + link_of("a", [(16, 0, 10)])
+    + exact_flash("b", [4096, 8192])
+    + link_of("b", [(32, 0, 10)])
+    + exact_flash("c", [4096, 8192])
+    + link_of("c", [(16, 0, 10)])
+  listed = "a 4096 4096 50000 120000\nb 4096 8192 50000 120000\nc 4096 8192 50000 120000\n"
+  with_tool(() => {
+    output = run_fleet("--patch-bytes 200000 --current-bytes 8192", log, listed)
+    expect output.exit_code == 0
+    expect output.stdout.count("current: 8192 bytes, expected time over 1e+302 s\n") == 3
+    expect advice_in(output) == [
+      "change to 4096 bytes, since 8192 is above the receive buffer",
+      "change to 4096 bytes",
+      no_advice,
+    ]
+  })
+}
