@@ -44,6 +44,9 @@ pub fn size_to_use(device: Device, winner: Choice, current: Choice) -> Positive 
     winner.micros < current.micros
   }
 
+  // Nobody is told to keep a size when even the best time is too long to know.
+  claim if result == current.bytes { winner.micros.is_finite() }
+
   prove worthwhile_share * current.micros <= current.micros
   is_allowed = misfit(device, current.bytes) is none
   is_worthwhile = winner.micros < worthwhile_share * current.micros

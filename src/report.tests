@@ -145,3 +145,13 @@ test "a unit's name is printed as safely as a device's" {
   unit = Unit("soil/{each("\u{1b}", "\u{202e}", "\u{200e}")}1", tallies([(1, 1, 0)]), fit.model)
   expect aligned(unit_rows([unit], device, 100, 100)).lines()[1].starts_with("soil/\u{fffd}1 ")
 }
+
+// The claims speak of times that aren't finite, and this ties those to what's printed.
+test "there's no advice exactly if the winner's time shows as too long" (drawn: ExpectedMicros) {
+  device = Device { page_bytes: 100, buffer_bytes: 200, bits_per_second: 8000, ack_micros: 0 }
+  winner = Choice { bytes: 100, micros: each(drawn, 1e308, F64.max_value(), F64.infinity()) }
+  current = Choice { bytes: each(100, 200), micros: each(winner.micros, F64.infinity()) }
+  line = advice_line(device, winner, current)
+  expect (line == "advice: none, since the times are too long to compare\n")
+    == (seconds(winner.micros) == "over 1e+302 s")
+}
