@@ -35,7 +35,8 @@ None.
 - An erase of part of a page counts as a whole page, in the logs, in a patch's last chunk, and in each chunk of a current size that isn't whole pages.
 - With `--current-bytes`, a tuned device's `current` and `advice` lines come between its winner's line and its warnings. The advice is to change if the winner's time is below 95% of the current size's, before rounding, and for a fleet on the goal. At exactly 95%, it's to keep.
 - A current size that isn't whole pages or doesn't fit the buffer is never kept, even if it holds the whole patch, and the advice says why, whatever the times are. If both apply, it gives only the buffer. Such a size still gets its times, and doesn't change the exit code.
-- Two times that are both printed as `over 1e+302 s` count as equal, so an allowed current size is then kept.
+- If the winner's time is printed as `over 1e+302 s`, for a fleet on the goal, an allowed current size gets `advice: none`, even if it's the winner. If only the current size's time is, the advice is to change.
+- Times that are printed as `over 1e+302 s` count as equal in the search, so if every size has one, the winner is one page.
 - `--current-bytes` is read as `--patch-bytes` is, so a number above 2^63 - 1 is a bad option.
 - A rejected line is counted under one reason. An unknown device comes before a negative duration, and a line that hasn't four fields, or whose duration isn't a 64-bit whole number, is malformed. Out of range comes last, so a line only gets that reason if it has no other.
 - Rejected lines don't change the exit code. The first for each reason is named on standard error.

@@ -24,23 +24,27 @@ pub fn misfit(device: Device, bytes: Positive) -> Misfit? {
   if bytes % device.page_bytes != 0 { :part_page } else { none }
 }
 
-pub fn size_to_use(device: Device, winner: Choice, current: Choice) -> Positive {
+// Returns none if there's no advice to give.
+pub fn size_to_use(device: Device, winner: Choice, current: Choice) -> Positive? {
   proved require can_use(device, winner.bytes)
 
   // Whatever is in use today, the advised size is whole pages and fits the receive buffer.
-  claim result % device.page_bytes == 0
-  claim device.page_bytes <= result <= device.buffer_bytes
+  claim if result is some(bytes) {
+    bytes % device.page_bytes == 0 and device.page_bytes <= bytes <= device.buffer_bytes
+  }
 
-  // A size that the device can use is changed exactly if the winner takes under 95% of its time.
-  claim result
-    == if can_use(device, current.bytes) and not (winner.micros < 0.95 * current.micros) {
-      current.bytes
-    } else {
-      winner.bytes
-    }
+  // If the times can be compared, a size that the device can use is changed exactly if the winner
+  // takes under 95% of its time. Any other size is always changed.
+  claim if not can_use(device, current.bytes) {
+    result == winner.bytes
+  } else if not winner.micros.is_finite() {
+    result is none
+  } else {
+    result == if winner.micros < 0.95 * current.micros { winner.bytes } else { current.bytes }
+  }
 
   // So no round of testing is spent on leaving such a size for one that's no faster.
-  claim if can_use(device, current.bytes) and result != current.bytes {
+  claim if can_use(device, current.bytes) and result is some(bytes) and bytes != current.bytes {
     winner.micros < current.micros
   }
 
@@ -48,7 +52,8 @@ pub fn size_to_use(device: Device, winner: Choice, current: Choice) -> Positive 
   claim if result == current.bytes { winner.micros.is_finite() }
 
   prove worthwhile_share * current.micros <= current.micros
-  is_allowed = misfit(device, current.bytes) is none
+  if misfit(device, current.bytes) is not none { return winner.bytes }
+  if not winner.micros.is_finite() { return none }
   is_worthwhile = winner.micros < worthwhile_share * current.micros
-  if is_allowed and not is_worthwhile { current.bytes } else { winner.bytes }
+  if is_worthwhile { winner.bytes } else { current.bytes }
 }

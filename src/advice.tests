@@ -1,7 +1,7 @@
 const device = Device { page_bytes: 512, buffer_bytes: 4200, bits_per_second: 9600, ack_micros: 0 }
 
 // The winner is 1536 bytes.
-fn advised(winner_micros: ExpectedMicros, bytes: Positive, micros: ExpectedMicros) -> Positive {
+fn advised(winner_micros: ExpectedMicros, bytes: Positive, micros: ExpectedMicros) -> Positive? {
   size_to_use(device, Choice { bytes: 1536, micros: winner_micros }, Choice { bytes, micros })
 }
 
@@ -18,7 +18,8 @@ test "exactly 95% isn't enough, though 0.95 isn't an exact float" (twentieth: u3
 test "times that are very long, or too long for a float" {
   expect advised(F64.max_value() / 2.0, 1024, F64.max_value()) == 1536
   expect advised(1.0, 1024, F64.infinity()) == 1536
-  expect advised(F64.infinity(), 1024, F64.infinity()) == 1024
+  expect advised(F64.infinity(), each(1024, 1536), F64.infinity()) is none
+  expect advised(F64.infinity(), each(1535, 4608), F64.infinity()) == 1536
 }
 
 test "a size that isn't whole pages, or is above the buffer, is never kept" {

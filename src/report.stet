@@ -124,20 +124,24 @@ fn advice_line(device: Device, winner: Choice, current: Choice) -> Text {
 
   // It names the size that was decided on, and only says "keep" of the current one. It gives a
   // reason to change exactly if the device can't use that one, whatever the times are.
-  spec size = advice.size_to_use(device, winner, current)
-  spec change = "advice: change to ".bytes + signed_decimal(size) + " bytes"
-  spec since = change + ", since " + signed_decimal(current.bytes)
-  claim if current.bytes > device.buffer_bytes {
-    result == since + " is above the receive buffer\n"
-  } else if current.bytes % device.page_bytes != 0 {
-    result == since + " is not a whole number of pages\n"
-  } else if size == current.bytes {
-    result == "advice: keep ".bytes + signed_decimal(size) + " bytes\n"
+  claim if advice.size_to_use(device, winner, current) is some(size) {
+    change = "advice: change to ".bytes + signed_decimal(size) + " bytes"
+    since = change + ", since " + signed_decimal(current.bytes)
+    if current.bytes > device.buffer_bytes {
+      result == since + " is above the receive buffer\n"
+    } else if current.bytes % device.page_bytes != 0 {
+      result == since + " is not a whole number of pages\n"
+    } else if size == current.bytes {
+      result == "advice: keep ".bytes + signed_decimal(size) + " bytes\n"
+    } else {
+      result == change + "\n"
+    }
   } else {
-    result == change + "\n"
+    result == "advice: none, since the times are too long to compare\n"
   }
 
   bytes = advice.size_to_use(device, winner, current)
+    else return "advice: none, since the times are too long to compare\n"
   if bytes == current.bytes { return "advice: keep {bytes} bytes\n" }
   reason = match advice.misfit(device, current.bytes) {
     some(:above_buffer) => ", since {current.bytes} is above the receive buffer"
