@@ -1329,3 +1329,16 @@ test "a size that can't be used, or whose time alone is too long, is still chang
     ]
   })
 }
+
+// A chunk has no cost of its own here, but the fit leaves 1.45519e-11 us for each erase.
+test "of sizes that only rounding tells apart, the smallest wins" with scenarios {
+  log = [1, 2, 4].map(n => "d erase {512 * n} {45000 * n}\nd write {512 * n} {2560 * n}\n").join("")
+    + link_of("d", [(512, 30, 0), (4096, 30, 0)])
+  with_tool(() => {
+    output = run_fleet("--patch-bytes 200000", log, "d 512 4096 50000 0\n")
+    expect output.exit_code == 0
+    expect output.stdout.contains("\n    1    512    0.82%       50.859 s  *\n")
+    expect verdicts(output)
+      == ["winner: 512 bytes (1 page), expected time 50.859 s\nwarning: no logged chunk was lost"]
+  })
+}
