@@ -1342,3 +1342,34 @@ test "of sizes that only rounding tells apart, the smallest wins" with scenarios
       == ["winner: 512 bytes (1 page), expected time 50.859 s\nwarning: no logged chunk was lost"]
   })
 }
+
+// The claims take the fit as it comes. These logs tie in whole numbers, however the fit rounds.
+test "if a chunk costs nothing of its own, one page wins for a device, a fleet and each unit" (
+  seed: u32,
+  goal: Goal,
+  is_fleet: Bool,
+) with scenarios {
+  var rng = random.new(seed), log = ""
+  per_page = rng.between(1000, 90_000)
+  per_byte = rng.between(1, 9)
+  for n in [1, 2, rng.between(3, 8)] {
+    log.add("d erase {512 * n} {per_page * n}\nd write {512 * n} {per_byte * 512 * n}\n")
+  }
+
+  names = if is_fleet { ["d/1", "d/2"].list() } else { ["d"].list() }
+  for name in names {
+    delivered = rng.between(5, 40)
+    lost = rng.below(4)
+    log.add(link_of(name, [(512, delivered, lost), (4096, delivered, lost)]))
+  }
+
+  options = "--patch-bytes {rng.between(1, 300_000)} --goal {goal.name}"
+  with_tool(() => {
+    output = run_fleet(options, log, "d 512 4096 50000 0\n")
+    expect output.stdout.contains("\nwinner: 512 bytes (1 page), ")
+    if is_fleet {
+      expect cells_of(output.stdout.split_text("\n\n").list()[3]).map(row => row[6])
+        == ["512", "512"]
+    }
+  })
+}

@@ -15,6 +15,11 @@ pub fn max_pages(device: Device, patch_bytes: Positive) -> Positive {
   min(device.buffer_bytes / device.page_bytes, device.pages_for(patch_bytes))
 }
 
+// Whether a time is longer than another by more than one part in a billion of it.
+spec fn is_beaten(micros: F64, other: F64) -> Bool {
+  micros > other and micros - other > 1e-9 * other
+}
+
 // Returns the size in bytes. If several are equally fast, it's the smallest of them.
 inline fn fastest_candidate(
   device: Device,
@@ -65,6 +70,16 @@ pub fn fastest_chunk(fitted: Model, device: Device, patch_bytes: Positive) -> Po
       < fitted.update_micros(device, patch_bytes, pages * device.page_bytes)
   }
 
+  // No smaller one is within one part in a billion of the least time.
+  claim every pages in 1..result / device.page_bytes {
+    any other in 1..=max_pages(device, patch_bytes) {
+      is_beaten(
+        fitted.update_micros(device, patch_bytes, pages * device.page_bytes),
+        fitted.update_micros(device, patch_bytes, other * device.page_bytes),
+      )
+    }
+  }
+
   best = fastest_candidate(device, patch_bytes, bytes => {
     fitted.update_micros(device, patch_bytes, bytes)
   })
@@ -112,6 +127,16 @@ pub fn best_for_fleet(
   claim every pages in 1..result / device.page_bytes {
     fleet.times(units, device, patch_bytes, result).of_goal(goal)
       < fleet.times(units, device, patch_bytes, pages * device.page_bytes).of_goal(goal)
+  }
+
+  // No smaller one is within one part in a billion of the least time.
+  claim every pages in 1..result / device.page_bytes {
+    any other in 1..=max_pages(device, patch_bytes) {
+      is_beaten(
+        fleet.times(units, device, patch_bytes, pages * device.page_bytes).of_goal(goal),
+        fleet.times(units, device, patch_bytes, other * device.page_bytes).of_goal(goal),
+      )
+    }
   }
 
   best = fastest_candidate(device, patch_bytes, bytes => {
