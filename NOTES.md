@@ -5,7 +5,7 @@ None.
 
 ## Rules that must always hold
 1. The chunk I'm told to use is a whole number of flash pages, at least one, and fits my device's receive buffer. That goes for the winner, and for any size that I'm told to keep or to change to.
-2. No other allowed size has a lower expected update time than the winner. For a fleet, none does better on my goal, and every unit counts once in it, however many lines it has.
+2. No allowed size is faster than the winner by more than one part in a billion. For a fleet, that's on my goal, and every unit counts once in it, however many lines it has.
 3. A fitted failure probability is never zero and never one, and no fitted parameter is negative, infinite or NaN.
 4. No fitting step is kept if it raises the loss on my logs.
 5. A log line with a negative duration or an unknown device is rejected and counted, and never used. Every good line is used once, whichever way the lines end.
@@ -22,7 +22,7 @@ None.
 - Each different name in a device's used link lines is a unit, the bare name included. A tuned device is reported as a fleet if it has any other unit than that, even just one. Otherwise `--goal` changes nothing.
 - A unit with 10 or more used link lines has its own link model. The others share the device's, which is fitted from all its lines, and all use the device's erase and write models.
 - A fleet of over 20,000 units isn't refused.
-- Units are listed slowest first by their times before rounding, and equals by their names' bytes as logged. So two that show the same time may not be in order of name.
+- Units are listed slowest first by their times before rounding, and equals by their names' bytes as logged. So two that show the same time may not be in order of name, even if they're within one part in a billion.
 - With `--goal slowest`, a fleet's last warning is of luck, if the first unit in its table is `own` and has fewer than 100 used link lines. Other units don't count for that, even if they're as slow.
 - The warnings that count a fleet's units count only `own` ones, out of all its units, and say "units" even of one. A device's warnings go by all the device's lines, but the one for an unsettled fit covers units' fits too.
 - A lost chunk costs its time on the air and the wait for the acknowledgement, but no second erase or write.
@@ -30,7 +30,7 @@ None.
 - A log that's named twice counts twice, even through a link.
 - A last line with no ending is used.
 - A byte-order mark is dropped only at the start of an input. So after `cat a.log b.log`, one in b.log gets its first line rejected.
-- Of equally fast sizes, the smallest wins. So a larger size only wins if it sends the patch in fewer chunks.
+- The winner is the smallest allowed size whose time is within one part in a billion of the least. That goes for a fleet on either goal, and for each unit's `best bytes`. So a larger size only wins if it sends the patch in fewer chunks.
 - The candidates stop at the first size that holds the whole patch, since larger ones take the same time. That row's P(lost) is for the patch's own length.
 - An erase of part of a page counts as a whole page, in the logs, in a patch's last chunk, and in each chunk of a current size that isn't whole pages.
 - With `--current-bytes`, a tuned device's `current` and `advice` lines come between its winner's line and its warnings. The advice is to change if the winner's time is below 95% of the current size's, before rounding, and for a fleet on the goal. At exactly 95%, it's to keep.

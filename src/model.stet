@@ -7,6 +7,14 @@ pub type Probability = F64 where 0.0 < it < 1.0
 // A time in microseconds. It's infinite if it's too long for a float, and is never NaN.
 pub type ExpectedMicros = F64 where it >= 0.0
 
+// Rounding can part times that should be equal, so those within this share of each other are a tie.
+const tie_share = 1e-9
+
+// Whether a time is longer than another by more than a tie. Two infinite times are a tie.
+pub fn is_clearly_longer(micros: ExpectedMicros, other: ExpectedMicros) -> Bool {
+  micros > other and micros - other > tie_share * other
+}
+
 // A fixed amount for each chunk, and an amount for each page or byte in it.
 pub data Line { fixed: F64, per_unit: F64 }
 

@@ -72,7 +72,7 @@ test "the one starred row is the fastest, and the winner's line repeats it" (
 
   expect rows.count(row => row.has("*")) == 1
   best = rows.find_where(row => row.has("*")) else panic("one row has a star")
-  expect times.all(time => times[best] <= time * (1.0 + 1e-12))
+  expect times.all(time => times[best] <= time * (1.0 + 1e-9))
   pages = if best == 0 { "1 page" } else { "{best + 1} pages" }
   expect text.lines().filter(line => line.starts_with("winner"))
     == ["winner: {sizes[best]} bytes ({pages}), expected time {rows[best][3]} s"]

@@ -20,33 +20,54 @@ spec fn is_beaten(micros: F64, other: F64) -> Bool {
   micros > other and micros - other > 1e-9 * other
 }
 
-// Returns the size in bytes. If several are equally fast, it's the smallest of them.
+// A time that ties with the least isn't beaten by any, and is shorter than any that the least
+// beats.
+proof fn ties_with_least(micros: ExpectedMicros, least: ExpectedMicros, other: ExpectedMicros) {
+  require not is_beaten(micros, least), least <= other
+  claim not is_beaten(micros, other)
+  claim if is_beaten(other, least) { micros < other }
+}
+
+// Returns the smallest size, in bytes, that ties with the fastest. Going down from the largest
+// needs just one pass, since a size that lowers the least time is also the smallest so far.
 inline fn fastest_candidate(
   device: Device,
   patch_bytes: Positive,
   micros_for: fn(Positive) -> ExpectedMicros,
 ) -> Positive {
-  var best = device.page_bytes
-  var best_micros = micros_for(best)
-  for done in 1..max_pages(device, patch_bytes) {
-    invariant identical(best_micros, micros_for(best))
-    invariant every pages in 1..=done { best_micros <= micros_for(pages * device.page_bytes) }
+  last = max_pages(device, patch_bytes)
+  var best = last
+  var least = micros_for(last * device.page_bytes)
+  spec var fastest = last
+  for pages in reverse 1..last {
+    invariant pages <= best <= fastest <= last
+    invariant identical(least, micros_for(fastest * device.page_bytes))
+    invariant every tried in pages..=last { least <= micros_for(tried * device.page_bytes) }
+    invariant not is_beaten(micros_for(best * device.page_bytes), least)
+    invariant every tried in pages..best { is_beaten(micros_for(tried * device.page_bytes), least) }
 
-    // Only a faster size replaces the best, so every smaller one is slower.
-    invariant best / device.page_bytes <= done
-    invariant every pages in 1..best / device.page_bytes {
-      best_micros < micros_for(pages * device.page_bytes)
+    micros = micros_for(pages * device.page_bytes)
+    if micros < least {
+      least = micros
+      spec fastest = pages
     }
 
-    bytes = (done + 1) * device.page_bytes
-    micros = micros_for(bytes)
-    if micros < best_micros {
-      best = bytes
-      best_micros = micros
-    }
+    if not model.is_clearly_longer(micros, least) { best = pages }
   }
 
-  best
+  prove every pages in 1..=last {
+    not is_beaten(micros_for(best * device.page_bytes), micros_for(pages * device.page_bytes))
+      and (pages >= best
+        or micros_for(best * device.page_bytes) < micros_for(pages * device.page_bytes))
+  } by {
+    ties_with_least(
+      micros_for(best * device.page_bytes),
+      least,
+      micros_for(pages * device.page_bytes),
+    )
+  }
+
+  best * device.page_bytes
 }
 
 // The winner for one device, or for one unit by itself.
@@ -57,10 +78,13 @@ pub fn fastest_chunk(fitted: Model, device: Device, patch_bytes: Positive) -> Po
   claim result % device.page_bytes == 0
   claim device.page_bytes <= result <= device.buffer_bytes
 
-  // No size that fits the buffer is faster, including those that aren't tried.
+  // No size that fits the buffer is faster by more than one part in a billion, including those
+  // that aren't tried.
   claim every pages in 1..=device.buffer_bytes / device.page_bytes {
-    fitted.update_micros(device, patch_bytes, result)
-      <= fitted.update_micros(device, patch_bytes, pages * device.page_bytes)
+    not is_beaten(
+      fitted.update_micros(device, patch_bytes, result),
+      fitted.update_micros(device, patch_bytes, pages * device.page_bytes),
+    )
   }
 
   // It's one of the candidates, and every smaller one is slower.
@@ -115,10 +139,14 @@ pub fn best_for_fleet(
   claim result % device.page_bytes == 0
   claim device.page_bytes <= result <= device.buffer_bytes
 
-  // No size that fits the buffer does better on the goal, including those that aren't tried.
+  // No size that fits the buffer does better on the goal by more than one part in a billion,
+  // including those that aren't tried.
   claim every pages in 1..=device.buffer_bytes / device.page_bytes {
     if fleet.times(units, device, patch_bytes, pages * device.page_bytes) returns other {
-      fleet.times(units, device, patch_bytes, result).of_goal(goal) <= other.of_goal(goal)
+      not is_beaten(
+        fleet.times(units, device, patch_bytes, result).of_goal(goal),
+        other.of_goal(goal),
+      )
     }
   }
 

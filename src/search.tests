@@ -36,9 +36,28 @@ test "the largest sizes don't overflow" {
   expect fastest_chunk(model_with(1e-30), device_with(most, most), most) == most
 }
 
+// The winner's pages, if each size from one page up takes these times.
+fn winner_of(times: [F64]) -> Int {
+  fastest_candidate(device_with(1, times.size), 1000, bytes => times[bytes - 1])
+}
+
+test "a tie is one part in a billion of the least time, and no more" {
+  expect winner_of([1e9 + 1.0, 1e9]) == 1
+  expect winner_of([1e9 + 1.001, 1e9]) == 2
+
+  // Ties with a neighbor don't add up.
+  expect winner_of([1e9 + 2.4, 1e9 + 1.6, 1e9 + 0.8, 1e9]) == 3
+  expect winner_of([1e9 + 1.6, 1e9 + 0.8, 2e9, 1e9, 1e9 + 0.8]) == 2
+}
+
+test "a time that's too long for a float only ties with another" {
+  expect winner_of([F64.infinity(), F64.max_value(), F64.infinity()]) == 2
+  expect winner_of([F64.infinity(), F64.infinity()]) == 1
+}
+
 type Small = Int where 1 <= it <= 300
 
-test "the winner is the first of the fastest, among all the sizes that fit" (
+test "the winner is the first that ties with the fastest, among all the sizes that fit" (
   page_bytes: Small,
   spare_bytes: u8,
   patch_bytes: Small,
@@ -47,12 +66,15 @@ test "the winner is the first of the fastest, among all the sizes that fit" (
   device = device_with(page_bytes, page_bytes + spare_bytes)
   fitted = model_with(F64(flakiness) / 1000.0)
   allowed = List.filled_by(device.buffer_bytes, i => i + 1).filter(n => n % page_bytes == 0)
-  expect allowed.min_by(n => fitted.update_micros(device, patch_bytes, n))
-    == fastest_chunk(fitted, device, patch_bytes)
+  least =
+    allowed.map(n => fitted.update_micros(device, patch_bytes, n)).min() else panic("a page fits")
+  expect allowed.first_where(
+    n => fitted.update_micros(device, patch_bytes, n) <= least * (1.0 + 1e-9)
+  ) == fastest_chunk(fitted, device, patch_bytes)
 }
 
 // The claims and the test above compare rounded times, as the search does, so they can't see
-// rounding pick a winner. The tests below know the answer from whole numbers alone.
+// rounding pick a winner. The tests below know the answer from the numbers of chunks.
 
 fn any_cost(edit rng: random.Rng, most: F64) -> F64 {
   if rng.chance(0.5) { 0.0 } else { most * (0.001 + rng.float()) }
@@ -88,10 +110,14 @@ fn smallest_like(chunk_bytes: Positive, device: Device, patch_bytes: Positive) -
 test "if length doesn't affect losses, only the number of chunks decides" (seed: u32) {
   var rng = random.new(seed)
   Update { fitted, device, patch_bytes } = any_update(edit rng)
-  is_chunk_free = device.ack_micros == 0 and fitted.erase.fixed + fitted.write.fixed == 0.0
-  largest = device.buffer_bytes / device.page_bytes * device.page_bytes
-  expect fastest_chunk(fitted, device, patch_bytes)
-    == if is_chunk_free { device.page_bytes } else { smallest_like(largest, device, patch_bytes) }
+  waiting = fitted.hazard.fixed.exp() * F64(device.ack_micros)
+  per_chunk = waiting + fitted.erase.fixed + fitted.write.fixed
+  sizes = List.filled_by(device.buffer_bytes / device.page_bytes, i => (i + 1) * device.page_bytes)
+  largest = sizes[sizes.size - 1]
+  tie = 1e-9 * fitted.update_micros(device, patch_bytes, largest)
+  expect fastest_chunk(fitted, device, patch_bytes) == sizes.first_where(bytes => {
+    F64(patch_bytes.ceil_div(bytes) - patch_bytes.ceil_div(largest)) * per_chunk <= tie
+  })
 }
 
 // A fit can leave a hazard of 1e-23 per byte where the logs show none, so this goes down that far.
