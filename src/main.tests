@@ -1373,3 +1373,25 @@ test "if a chunk costs nothing of its own, one page wins for a device, a fleet a
     }
   })
 }
+
+// An attempt is as likely to be lost at either size. For an 1800-byte patch, if a chunk takes k
+// attempts, 2048 bytes take 190000k + 20900 us and 1024 take 200000k + 22000 us, which is 19 to 20.
+fn run_at_95_percent(goal: Goal, links: Str) -> CommandResult {
+  flash = "d erase 1024 10000\nd erase 2048 19000\nd write 1024 1124\nd write 2048 2148\n"
+  options = "--patch-bytes 1800 --current-bytes 1024 --goal {goal.name}"
+  run_fleet(options, flash + links, "d 1024 2048 80000 10000\n")
+}
+
+test "at exactly 95%, the current size is kept" with scenarios {
+  with_tool(() => {
+    output = run_at_95_percent(:mean, link_of("d", [(1024, 50, 0), (2048, 50, 0)]))
+    expect output.exit_code == 0
+    expect output.stdout.ends_with("""
+      winner: 2048 bytes (2 pages), expected time 0.212 s
+      current: 1024 bytes, expected time 0.223 s
+      advice: keep 1024 bytes
+      warning: no logged chunk was lost
+
+      """)
+  })
+}
