@@ -34,13 +34,14 @@ pub fn size_to_use(device: Device, winner: Choice, current: Choice) -> Positive?
   }
 
   // If the times can be compared, a size that the device can use is changed exactly if the winner
-  // takes under 95% of its time. Any other size is always changed.
+  // takes under 95% of its time, by more than one part in a billion. Any other is always changed.
   claim if not can_use(device, current.bytes) {
     result == winner.bytes
   } else if not winner.micros.is_finite() {
     result is none
   } else {
-    result == if winner.micros < 0.95 * current.micros { winner.bytes } else { current.bytes }
+    margin = 0.95 * current.micros - winner.micros
+    result == if margin > 1e-9 * winner.micros { winner.bytes } else { current.bytes }
   }
 
   // So no round of testing is spent on leaving such a size for one that's no faster.

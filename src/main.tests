@@ -1395,3 +1395,23 @@ test "at exactly 95%, the current size is kept" with scenarios {
       """)
   })
 }
+
+test "exactly 95% is kept however the fit rounds, for a fleet too" (
+  seed: u32,
+  goal: Goal,
+  is_fleet: Bool,
+) with scenarios {
+  var rng = random.new(seed), links = ""
+  names = if is_fleet { ["d/1", "d/2", "d/3"].list() } else { ["d"].list() }
+  for name in names {
+    delivered = rng.between(5, 130)
+    lost = rng.below(4)
+    links.add(link_of(name, [(1024, delivered, lost), (2048, delivered, lost)]))
+  }
+
+  with_tool(() => {
+    output = run_at_95_percent(goal, links)
+    expect output.stdout.contains("\nwinner: 2048 bytes ")
+    expect advice_in(output) == ["keep 1024 bytes"]
+  })
+}
