@@ -33,7 +33,7 @@ None.
 - The winner is the smallest allowed size whose time is within one part in a billion of the least. That goes for a fleet on either goal, and for each unit's `best bytes`. So a larger size only wins if it sends the patch in fewer chunks.
 - The candidates stop at the first size that holds the whole patch, since larger ones take the same time. That row's P(lost) is for the patch's own length.
 - An erase of part of a page counts as a whole page, in the logs, in a patch's last chunk, and in each chunk of a current size that isn't whole pages.
-- With `--current-bytes`, a tuned device's `current` and `advice` lines come between its winner's line and its warnings. The advice is to change if the winner's time is below 95% of the current size's, before rounding, and for a fleet on the goal. At exactly 95%, it's to keep.
+- With `--current-bytes`, a tuned device's `current` and `advice` lines come between its winner's line and its warnings. The advice is to change if the winner's time is below 95% of the current size's, before rounding, and for a fleet on the goal. At exactly 95%, or within one part in a billion of it, it's to keep.
 - A current size that isn't whole pages or doesn't fit the buffer is never kept, even if it holds the whole patch, and the advice says why, whatever the times are. If both apply, it gives only the buffer. Such a size still gets its times, and doesn't change the exit code.
 - If the winner's time is printed as `over 1e+302 s`, for a fleet on the goal, an allowed current size gets `advice: none`, even if it's the winner. If only the current size's time is, the advice is to change.
 - Times that are printed as `over 1e+302 s` count as equal in the search, so if every size has one, the winner is one page.

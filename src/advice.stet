@@ -33,8 +33,8 @@ pub fn size_to_use(device: Device, winner: Choice, current: Choice) -> Positive?
     bytes % device.page_bytes == 0 and device.page_bytes <= bytes <= device.buffer_bytes
   }
 
-  // If the times can be compared, a size that the device can use is changed exactly if the winner
-  // takes under 95% of its time, by more than one part in a billion. Any other is always changed.
+  // A size that the device can't use is always changed. If the times can be compared, any other is
+  // changed exactly if the winner takes under 95% of its time, by more than one part in a billion.
   claim if not can_use(device, current.bytes) {
     result == winner.bytes
   } else if not winner.micros.is_finite() {
@@ -55,6 +55,6 @@ pub fn size_to_use(device: Device, winner: Choice, current: Choice) -> Positive?
   prove worthwhile_share * current.micros <= current.micros
   if misfit(device, current.bytes) is not none { return winner.bytes }
   if not winner.micros.is_finite() { return none }
-  is_worthwhile = winner.micros < worthwhile_share * current.micros
+  is_worthwhile = model.is_clearly_longer(worthwhile_share * current.micros, winner.micros)
   if is_worthwhile { winner.bytes } else { current.bytes }
 }

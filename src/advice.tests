@@ -11,6 +11,11 @@ test "the winner has to take less than 95% of the current time" {
   expect advised(each(95.0, 95.0000001, 100.0), bytes, 100.0) == bytes
 }
 
+test "within one part in a billion of 95% counts as 95%" {
+  expect advised(95.0 * (1.0 - 0.999e-9), 1024, 100.0) == 1024
+  expect advised(95.0 * (1.0 - 1.001e-9), 1024, 100.0) == 1536
+}
+
 test "exactly 95% isn't enough, though 0.95 isn't an exact float" (twentieth: u32) {
   expect advised(19.0 * F64(twentieth), 1024, 20.0 * F64(twentieth)) == 1024
 }
