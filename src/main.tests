@@ -2,40 +2,25 @@
 import random
 import server/scenarios { CommandResult, run_command, write_file }
 import ./helpers { is_close, plain_seconds }
+import ./runs/support/sample_logs {
+  example_fleet, example_log, flash_lines, link_line, link_lines, noiseless, repeated_flash,
+}
+import ./runs/support/tool { large_buffer, small_buffer, tune, with_tool }
 
-const flash_lines = """
-  soil erase 256 21000
-  soil erase 1024 81000
-  soil write 256 1324
-  soil write 1024 4396
-
-  """
+const listed_soil = "soil 256 1100 50000 30000\n"
+const flash_log = flash_lines("soil", [(256, 21000, 1324), (1024, 81000, 4396)])
 
 // Short chunks are lost a fifth of the time, and long ones half of the time.
-fn link_lines() -> Text {
-  "soil link 256 ok\n".repeat(400)
-    + "soil link 256 lost\n".repeat(100)
-    + "soil link 1024 ok\nsoil link 1024 lost\n".repeat(250)
-}
+const link_log = link_lines("soil", [(256, 400, 100), (1024, 250, 250)])
 
-const tune = "--devices devices --patch-bytes 30720"
-
-fn with_tool(scene: fn()) {
-  link = link_lines()
-  files: [(Str, [u8])] = [
-    ("devices", "soil 256 1100 50000 30000\n"),
-    ("flash", flash_lines),
-    ("link", link),
-  ]
-
-  scenarios.run(main, autostart: false, files: files, scene)
-}
+const command = "--devices devices --patch-bytes 30720"
+const two_logs: [(Str, [u8])] = [("devices", listed_soil), ("flash", flash_log), ("link", link_log)]
 
 fn after_counts(output: CommandResult) -> Text { output.stdout.cut('\n').1 else "" }
 
 test "a whole run" with scenarios {
-  with_tool(() => {
-    output = run_command("{tune} flash link")
+  with_tool(two_logs, () => {
+    output = run_command("{command} flash link")
     expect output.exit_code == 0 and output.stderr == ""
     expect output.stdout.lines().filter(line => not line.starts_with("fit:")).join("\n") == """
       log lines: 1004 used, 0 rejected (0 negative duration, 0 unknown device, 0 malformed, 0 out of range)
@@ -59,44 +44,44 @@ test "a whole run" with scenarios {
 // From 2560 bytes up, 5000 bytes take two chunks, and this link loses every length as rarely.
 test "of equally fast sizes, the smallest wins" with scenarios {
   with_tool(() => {
-    write_file("devices", "soil 256 4096 50000 30000\n")
-    clean_link = "soil link 256 ok\nsoil link 4096 ok\n".repeat(50)
-    output = run_command("--devices devices --patch-bytes 5000 flash -", input: clean_link)
+    log = flash_log + link_lines("soil", [(256, 50, 0), (4096, 50, 0)])
+    output = tune("--patch-bytes 5000", log, "soil 256 4096 50000 30000\n")
     expect output.stdout.lines().filter(line => line.starts_with("winner"))
       == ["winner: 2560 bytes (10 pages), expected time 1.287 s"]
   })
 }
 
 test "logs may come from standard input, and in any order" with scenarios {
-  with_tool(() => {
-    expected = run_command("{tune} flash link")
-    backwards = (flash_lines + link_lines()).lines().reversed().join("\n")
-    expect run_command(tune, input: backwards) == expected
-    expect run_command("{tune} link -", input: flash_lines) == expected
+  with_tool(two_logs, () => {
+    expected = run_command("{command} flash link")
+    backwards = (flash_log + link_log).lines().reversed().join("\n")
+    expect run_command(command, input: backwards) == expected
+    expect run_command("{command} link -", input: flash_log) == expected
   })
 }
 
 test "a log that's named twice counts twice, and a last line needs no ending" with scenarios {
-  with_tool(() => {
-    twice = flash_lines.repeat(2).trim_end()
-    expect run_command("{tune} flash flash link") == run_command("{tune} - link", input: twice)
-    expect run_command("{tune} flash flash link").stdout.starts_with("log lines: 1008 used, 0 ")
+  with_tool(two_logs, () => {
+    twice = flash_log.repeat(2).trim_end()
+    expect run_command("{command} flash flash link")
+      == run_command("{command} - link", input: twice)
+    expect run_command("{command} flash flash link").stdout.starts_with("log lines: 1008 used, 0 ")
   })
 }
 
 test "a byte-order mark is dropped only at the start of an input" with scenarios {
-  with_tool(() => {
-    marked = "\u{feff}{flash_lines}"
+  with_tool(two_logs, () => {
+    marked = "\u{feff}{flash_log}"
     write_file("marked", marked)
-    expect run_command("{tune} link marked -", input: marked)
-      == run_command("{tune} link flash flash")
-    expect run_command("{tune} link -", input: marked + marked).stderr
+    expect run_command("{command} link marked -", input: marked)
+      == run_command("{command} link flash flash")
+    expect run_command("{command} link -", input: marked + marked).stderr
       == "chunk-tuner: -: line 5: first line rejected as: unknown device\n"
   })
 }
 
 test "rejected lines are counted, and change nothing else" with scenarios {
-  with_tool(() => {
+  with_tool(two_logs, () => {
     write_file(
       "bad",
       """
@@ -109,12 +94,12 @@ test "rejected lines are counted, and change nothing else" with scenarios {
         soil erase 256 2147483648
         """,
     )
-    output = run_command("{tune} flash bad link")
+    output = run_command("{command} flash bad link")
     expect output.exit_code == 0
     expect output.stdout.lines()[0]
       == "log lines: 1004 used, 6 rejected "
         + "(2 negative duration, 1 unknown device, 1 malformed, 2 out of range)"
-    expect after_counts(output) == after_counts(run_command("{tune} flash link"))
+    expect after_counts(output) == after_counts(run_command("{command} flash link"))
     expect output.stderr == """
       chunk-tuner: bad: line 2: first line rejected as: negative duration
       chunk-tuner: bad: line 3: first line rejected as: unknown device
@@ -126,10 +111,10 @@ test "rejected lines are counted, and change nothing else" with scenarios {
 }
 
 test "a device that lacks lines isn't tuned, and doesn't affect the others" with scenarios {
-  with_tool(() => {
-    alone = after_counts(run_command("{tune} flash link"))
+  with_tool(two_logs, () => {
+    alone = after_counts(run_command("{command} flash link"))
     write_file("devices", "air 64 64 9600 0\nsoil 256 1100 50000 30000\n")
-    output = run_command("{tune} flash link -", input: "air erase 64 5\nair write 64 5\n")
+    output = run_command("{command} flash link -", input: "air erase 64 5\nair write 64 5\n")
     expect output.exit_code == 1
     expect output.stderr == "chunk-tuner: not every device could be tuned\n"
     expect after_counts(output)
@@ -143,15 +128,15 @@ fn refusal(message: Str) -> CommandResult {
 }
 
 test "input that can't be used stops the run before it prints" with scenarios {
-  with_tool(() => {
+  with_tool(two_logs, () => {
     expect run_command("--devices devices flash").exit_code == 2
     expect run_command("--devices devices --patch-bytes 0 flash").exit_code == 2
-    expect run_command("{tune} flash gone") == refusal("gone: no such file or folder")
+    expect run_command("{command} flash gone") == refusal("gone: no such file or folder")
     expect run_command("--devices gone --patch-bytes 1") == refusal("gone: no such file or folder")
     write_file("devices", "# nothing\n")
-    expect run_command(tune) == refusal("devices: no device is listed")
+    expect run_command(command) == refusal("devices: no device is listed")
     write_file("devices", "soil 256 255 50000 0\n")
-    expect run_command(tune)
+    expect run_command(command)
       == refusal("devices: line 1: the receive buffer can't hold one flash page")
   })
 }
@@ -162,14 +147,12 @@ data Record { length: Positive, micros: UsableMicros, is_lost: Bool }
 test "any usable logs settle on a winner" (first: Record, others: List<Record>) with scenarios {
   var input = ""
   for record in [first].list() + others {
-    input.add("soil erase {record.length} {record.micros}\n")
-    input.add("soil write {record.length} {record.micros}\n")
-    input.add("soil link {record.length} {if record.is_lost { "lost" } else { "ok" }}\n")
+    input.add(flash_lines("soil", [(record.length, record.micros, record.micros)]))
+    input.add(link_line("soil", record.length, record.is_lost))
   }
 
   with_tool(() => {
-    write_file("devices", "soil 256 {Int.max_value()} 50000 30000\n")
-    output = run_command(tune, input: input)
+    output = tune("--patch-bytes 30720", input, "soil 256 {Int.max_value()} 50000 30000\n")
     expect output.exit_code == 0 and output.stdout.contains("\nwinner: ")
     expect not output.stdout.contains("nan") and not output.stdout.contains("steps ran out")
   })
@@ -235,7 +218,7 @@ test "each device in a mixed log gets the winner that its own lines give" (seed:
       name = listed.cut(' ').0
       own = noisy_lines(edit rng, name)
       write_file("devices", listed)
-      section = after_counts(run_command(tune, input: own.join("\n")))
+      section = after_counts(run_command(command, input: own.join("\n")))
       expect is_winner_right(section, devices.parse(listed)[name])
       sections.add(section)
       mixed.append(own)
@@ -243,7 +226,7 @@ test "each device in a mixed log gets the winner that its own lines give" (seed:
 
     rng.shuffle(edit mixed)
     write_file("devices", alike_devices.join("\n"))
-    output = run_command(tune, input: mixed.join("\n"))
+    output = run_command(command, input: mixed.join("\n"))
     expect output.exit_code == 0
     expect output.stdout
       == "log lines: {mixed.size - 7} used, 7 rejected "
@@ -258,23 +241,23 @@ test "the report is the same however the lines are shuffled and split" (seed: u3
   for listed in alike_devices { lines.append(noisy_lines(edit rng, listed.cut(' ').0)) }
   with_tool(() => {
     write_file("devices", alike_devices.join("\n"))
-    expected = run_command(tune, input: lines.join("\n"))
+    expected = run_command(command, input: lines.join("\n"))
     rng.shuffle(edit lines)
     first = rng.below(lines.size + 1)
     second = first + rng.below(lines.size + 1 - first)
     write_file("early", lines[..first].join("\n"))
     write_file("late", lines[second..].join("\r\n"))
-    output = run_command("{tune} early - late", input: lines[first..second].join("\n"))
+    output = run_command("{command} early - late", input: lines[first..second].join("\n"))
     expect expected.exit_code == 0 and output.exit_code == 0
     expect output.stdout == expected.stdout
   })
 }
 
 test "a listed device that the logs never name isn't given another's lines" with scenarios {
-  with_tool(() => {
-    alone = after_counts(run_command("{tune} flash link"))
+  with_tool(two_logs, () => {
+    alone = after_counts(run_command("{command} flash link"))
     write_file("devices", "soil 256 1100 50000 30000\nair 64 64 9600 0\n")
-    output = run_command("{tune} flash link")
+    output = run_command("{command} flash link")
     expect output.exit_code == 1
     expect after_counts(output)
       == "{alone}\ndevice air: 64-byte pages, 64-byte buffer\n"
@@ -282,40 +265,18 @@ test "a listed device that the logs never name isn't given another's lines" with
   })
 }
 
-const example_log: Str = embed "../examples/field.log"
-const example_device = "soil 512 4096 50000 120000\n"
-
-// Tunes a 200000-byte patch from one log, by default for the example's device.
-fn run_on(log: Str, listed: Str = example_device) -> CommandResult {
-  write_file("devices", listed)
-  write_file("field.log", log)
-  run_command("--devices devices --patch-bytes 200000 field.log")
-}
-
 test "an impossible line doesn't change the example's winner" with scenarios {
   line = each("soil link 409600 ok", "soil erase 512 4294967295")
   with_tool(() => {
-    output = run_on(example_log + line)
+    output = tune("--patch-bytes 200000", example_log + line, large_buffer)
     expect output.stdout.ends_with("\nwinner: 1536 bytes (3 pages), expected time 82.844 s\n")
     expect output.stderr.ends_with("field.log: line 156: first line rejected as: out of range\n")
   })
 }
 
-const short_flash = """
-  soil erase 512 22000
-  soil erase 512 24000
-  soil erase 2048 86000
-  soil write 512 3000
-  soil write 512 3200
-  soil write 2048 11000
-
-  """
-
-fn attempts(bytes: Int, delivered: Size, lost: Size) -> Text {
-  "soil link {bytes} ok\n".repeat(delivered) + "soil link {bytes} lost\n".repeat(lost)
+fn short_log() -> Text {
+  flash_lines("soil", repeated_flash) + link_lines("soil", [(512, 24, 6), (4096, 12, 18)])
 }
-
-fn short_log() -> Text { short_flash + attempts(512, 24, 6) + attempts(4096, 12, 18) }
 
 const short_report = """
 
@@ -341,7 +302,11 @@ const short_report = """
 
 test "lines that are out of range are counted, and the first is named" with scenarios {
   with_tool(() => {
-    expect run_on(short_log() + "soil link 409600 ok\nsoil erase 512 4294967295\n")
+    expect tune(
+      "--patch-bytes 200000",
+      short_log() + "soil link 409600 ok\nsoil erase 512 4294967295\n",
+      large_buffer,
+    )
       == CommandResult {
         stdout: "log lines: 66 used, 2 rejected "
           + "(0 negative duration, 0 unknown device, 0 malformed, 2 out of range)\n{short_report}",
@@ -353,21 +318,19 @@ test "lines that are out of range are counted, and the first is named" with scen
 test "a line that fills the buffer is used, and every other reason comes before the range"
     with scenarios {
   with_tool(() => {
-    output = run_on(
-      short_log() + """
-        soil erase 4096 170000
-        soil erase 4097 170000
-        soil write 4096 21500
-        soil write 4097 21500
-        soil link 4097 lost
-        soil write 512 2147483648
-        soil erase 9999 -1
-        mud link 9999 ok
-        soil link 9999 maybe
-        soil write 512 9223372036854775808
-        """
-    )
-
+    log = short_log() + """
+      soil erase 4096 170000
+      soil erase 4097 170000
+      soil write 4096 21500
+      soil write 4097 21500
+      soil link 4097 lost
+      soil write 512 2147483648
+      soil erase 9999 -1
+      mud link 9999 ok
+      soil link 9999 maybe
+      soil write 512 9223372036854775808
+      """
+    output = tune("--patch-bytes 200000", log, large_buffer)
     expect output.exit_code == 0
     expect output.stdout.starts_with(
       "log lines: 68 used, 8 rejected "
@@ -380,7 +343,11 @@ test "a line that fills the buffer is used, and every other reason comes before 
 
 test "a device whose link lines are all out of range isn't tuned" with scenarios {
   with_tool(() => {
-    output = run_on(short_flash + attempts(8192, 1, 1))
+    output = tune(
+      "--patch-bytes 200000",
+      flash_lines("soil", repeated_flash) + link_lines("soil", [(8192, 1, 1)]),
+      large_buffer,
+    )
     expect output.exit_code == 1
     expect output.stdout == """
       log lines: 6 used, 2 rejected (0 negative duration, 0 unknown device, 0 malformed, 2 out of range)
@@ -395,7 +362,7 @@ test "a device whose link lines are all out of range isn't tuned" with scenarios
 test "a log with lone CRs is read beside a good one" with scenarios {
   with_tool(() => {
     write_file("console", example_log.replace("\n", "\r"))
-    twice = run_on(example_log + example_log)
+    twice = tune("--patch-bytes 200000", example_log + example_log, large_buffer)
     expect run_command(
       "--devices devices --patch-bytes 200000 console -",
       input: example_log,
@@ -406,7 +373,11 @@ test "a log with lone CRs is read beside a good one" with scenarios {
 test "lone CRs end lines in the device list too, and count for line numbers" with scenarios {
   with_tool(() => {
     log = "# from the console\r\n# unit 7\rsoil write 512 -4\r" + short_log().replace("\n", "\r")
-    expect run_on(log, "# name page buffer rate ack\rsoil 512 4096 50000 120000\r")
+    expect tune(
+      "--patch-bytes 200000",
+      log,
+      "# name page buffer rate ack\rsoil 512 4096 50000 120000\r",
+    )
       == CommandResult {
         stdout: "log lines: 66 used, 1 rejected "
           + "(1 negative duration, 0 unknown device, 0 malformed, 0 out of range)\n{short_report}",
@@ -439,8 +410,12 @@ test "the report and its messages are the same whichever way the lines end" (see
   rng.shuffle(edit listed)
   rng.shuffle(edit lines)
   with_tool(() => {
-    expected = run_on(lines.join("\n"), listed.join("\n"))
-    expect run_on(with_any_endings(edit rng, lines), with_any_endings(edit rng, listed)) == expected
+    expected = tune("--patch-bytes 200000", lines.join("\n"), listed.join("\n"))
+    expect tune(
+      "--patch-bytes 200000",
+      with_any_endings(edit rng, lines),
+      with_any_endings(edit rng, listed),
+    ) == expected
   })
 }
 
@@ -450,7 +425,7 @@ fn warnings_in(printed: Str) -> List<Text> {
 
 test "a stall is used, with a warning" with scenarios {
   with_tool(() => {
-    output = run_on(example_log + "soil erase 512 30000000\n")
+    output = tune("--patch-bytes 200000", example_log + "soil erase 512 30000000\n", large_buffer)
     expect output.exit_code == 0 and output.stdout.contains("\nwinner: 4096 bytes ")
     expect warnings_in(output.stdout)
       == ["one erase took 30000000 us, over 10 times the others of its length"]
@@ -459,8 +434,10 @@ test "a stall is used, with a warning" with scenarios {
 
 test "only the longest stall is named, and exactly 10 times isn't one" with scenarios {
   with_tool(() => {
-    output = run_on(
-      short_log() + "soil erase 500 30000000\nsoil erase 2048 900000\nsoil write 512 31000\n"
+    output = tune(
+      "--patch-bytes 200000",
+      short_log() + "soil erase 500 30000000\nsoil erase 2048 900000\nsoil write 512 31000\n",
+      large_buffer,
     )
     expect output.exit_code == 0
     expect output.stdout.ends_with("""
@@ -509,7 +486,7 @@ test "each device is warned of its own longest stalls, and of no others" (seed: 
       .join("")
     + "soil link 512 ok\nair link 512 ok\nsoil erase 512 2147483648\n"
   with_tool(() => {
-    output = run_on(log, "soil 512 4096 50000 0\nair 512 4096 50000 0\n")
+    output = tune("--patch-bytes 200000", log, "soil 512 4096 50000 0\nair 512 4096 50000 0\n")
     for name in ["soil", "air"] {
       section = output.stdout.split_text("\ndevice ").first_where(part => part.starts_with(name))
         else panic("each device is printed")
@@ -524,9 +501,9 @@ const few_lines = "apart from the commonest length, there are fewer than 30 link
 test "one short chunk doesn't silence the warnings" with scenarios {
   (delivered, lost) = each((300, 200), (60, 40))
   with_tool(() => {
-    log = short_flash + attempts(4096, delivered, lost)
-    expect warnings_in(run_on(log).stdout).size == 2
-    output = run_on(log + "soil link 320 lost\n")
+    log = flash_lines("soil", repeated_flash) + link_lines("soil", [(4096, delivered, lost)])
+    expect warnings_in(tune("--patch-bytes 200000", log, large_buffer).stdout).size == 2
+    output = tune("--patch-bytes 200000", log + "soil link 320 lost\n", large_buffer)
     expect output.exit_code == 0 and output.stdout.contains("\nwinner: 4096 bytes ")
     expect warnings_in(output.stdout) == [few_lines]
   })
@@ -534,12 +511,14 @@ test "one short chunk doesn't silence the warnings" with scenarios {
 
 test "29 link lines at other lengths get a warning, and 30 don't" with scenarios {
   with_tool(() => {
-    log = short_flash + attempts(2048, 24, 16) + attempts(512, 16, 4) + attempts(1024, 7, 2)
-    output = run_on(
-      log.replace("soil", "a") + log.replace("soil", "b") + "b link 1024 lost\n",
-      "a 512 2048 50000 120000\nb 512 2048 50000 120000\n",
-    )
-
+    log = ["a", "b"]
+      .map(name => {
+        flash_lines(name, repeated_flash)
+          + link_lines(name, [(2048, 24, 16), (512, 16, 4), (1024, 7, 2)])
+      })
+      .join("")
+    listed = "a 512 2048 50000 120000\nb 512 2048 50000 120000\n"
+    output = tune("--patch-bytes 200000", log + "b link 1024 lost\n", listed)
     expect output.exit_code == 0
     expect output.stdout.contains("expected time 81.359 s\nwarning: {few_lines}\n\ndevice b: ")
     expect output.stdout.ends_with("\nwinner: 1536 bytes (3 pages), expected time 82.396 s\n")
@@ -548,8 +527,12 @@ test "29 link lines at other lengths get a warning, and 30 don't" with scenarios
 
 test "the warnings of odd lines come in order" with scenarios {
   with_tool(() => {
-    log = short_flash + attempts(512, 8, 2) + attempts(4096, 4, 6)
-    output = run_on(log + "soil erase 512 2147483647\nsoil write 512 31001\n")
+    log = flash_lines("soil", repeated_flash) + link_lines("soil", [(512, 8, 2), (4096, 4, 6)])
+    output = tune(
+      "--patch-bytes 200000",
+      log + "soil erase 512 2147483647\nsoil write 512 31001\n",
+      large_buffer,
+    )
     expect output.exit_code == 0
     expect output.stdout.ends_with("""
       winner: 4096 bytes (8 pages), expected time 26402.268 s
@@ -561,41 +544,16 @@ test "the warnings of odd lines come in order" with scenarios {
   })
 }
 
-const fleet_device = "soil 512 2048 50000 120000\n"
-
-fn flash_of(name: Str) -> Text {
-  """
-    {name} erase 512 22700
-    {name} erase 2048 85500
-    {name} write 512 3060
-    {name} write 2048 11000
-
-    """
-}
-
-// Each row is a length, and how many chunks of it were delivered and lost.
-fn link_of(name: Str, rows: [(Int, Size, Size)]) -> Text {
-  rows
-    .map(((bytes, delivered, lost)) => attempts(bytes, delivered, lost))
-    .join("")
-    .replace("soil", name)
-}
-
-fn run_fleet(options: Str, log: Str, listed: Str = fleet_device) -> CommandResult {
-  write_file("devices", listed)
-  run_command("--devices devices {options}", input: log)
-}
-
 fn three_units() -> Text {
-  flash_of("soil/1")
-    + link_of("soil/1", [(512, 19, 1), (2048, 18, 2)])
-    + link_of("soil/2", [(512, 9, 1), (2048, 8, 2)])
-    + link_of("soil/17", [(512, 4, 2), (2048, 1, 5)])
+  flash_lines("soil/1")
+    + link_lines("soil/1", [(512, 19, 1), (2048, 18, 2)])
+    + link_lines("soil/2", [(512, 9, 1), (2048, 8, 2)])
+    + link_lines("soil/17", [(512, 4, 2), (2048, 1, 5)])
 }
 
 test "a fleet gets the size with the least mean time" with scenarios {
   with_tool(() => {
-    output = run_fleet("--patch-bytes 20000", three_units())
+    output = tune("--patch-bytes 20000", three_units(), small_buffer)
     expect output.exit_code == 0 and output.stderr == ""
     expect output.stdout == """
       log lines: 76 used, 0 rejected (0 negative duration, 0 unknown device, 0 malformed, 0 out of range)
@@ -625,7 +583,7 @@ test "a fleet gets the size with the least mean time" with scenarios {
 
 test "the goal may be the least slowest time" with scenarios {
   with_tool(() => {
-    output = run_fleet("--patch-bytes 20000 --goal slowest", three_units())
+    output = tune("--patch-bytes 20000 --goal slowest", three_units(), small_buffer)
     expect output.exit_code == 0
     expect output.stdout.ends_with("""
       pages  bytes  mean time  slowest time
@@ -648,19 +606,19 @@ test "the goal may be the least slowest time" with scenarios {
 
 test "any other goal is a bad option" with scenarios {
   with_tool(() => {
-    output = run_fleet("--patch-bytes 20000 --goal median", three_units())
+    output = tune("--patch-bytes 20000 --goal median", three_units(), small_buffer)
     expect output.exit_code == 2 and output.stdout == "" and output.stderr.contains("goal")
   })
 }
 
 test "units with under 10 used link lines share the device's link model" with scenarios {
-  log = flash_of("soil/bench")
-    + link_of("soil/2", [(512, 3, 1), (2048, 2, 3), (4096, 1, 0)])
-    + link_of("soil/3", [(512, 4, 1), (2048, 2, 3)])
-    + link_of("soil/10", [(1024, 1, 0)])
-    + link_of("soil", [(512, 2, 0)])
+  log = flash_lines("soil/bench")
+    + link_lines("soil/2", [(512, 3, 1), (2048, 2, 3), (4096, 1, 0)])
+    + link_lines("soil/3", [(512, 4, 1), (2048, 2, 3)])
+    + link_lines("soil/10", [(1024, 1, 0)])
+    + link_lines("soil", [(512, 2, 0)])
   with_tool(() => {
-    output = run_fleet("--patch-bytes 20000 --goal mean", log)
+    output = tune("--patch-bytes 20000 --goal mean", log, small_buffer)
     expect output.exit_code == 0 and output.stderr.contains("out of range")
     expect output.stdout == """
       log lines: 26 used, 1 rejected (0 negative duration, 0 unknown device, 0 malformed, 1 out of range)
@@ -692,13 +650,13 @@ test "units with under 10 used link lines share the device's link model" with sc
 
 test "a dead unit decides the winner, and only own units are counted in the warnings"
     with scenarios {
-  log = flash_of("soil")
-    + link_of("soil/a", [(512, 0, 10)])
-    + link_of("soil/b", [(1024, 9, 1), (2048, 8, 2)])
-    + link_of("soil/c", [(2048, 10, 1)])
-    + link_of("soil/d", [(2048, 0, 2)])
+  log = flash_lines("soil")
+    + link_lines("soil/a", [(512, 0, 10)])
+    + link_lines("soil/b", [(1024, 9, 1), (2048, 8, 2)])
+    + link_lines("soil/c", [(2048, 10, 1)])
+    + link_lines("soil/d", [(2048, 0, 2)])
   with_tool(() => {
-    output = run_fleet("--patch-bytes 1000", log)
+    output = tune("--patch-bytes 1000", log, small_buffer)
     expect output.exit_code == 0
     expect output.stdout == """
       log lines: 47 used, 0 rejected (0 negative duration, 0 unknown device, 0 malformed, 0 out of range)
@@ -729,11 +687,11 @@ test "a dead unit decides the winner, and only own units are counted in the warn
 }
 
 test "a winner above the patch's size is judged by the patch's" with scenarios {
-  log = flash_of("soil")
-    + link_of("soil/1", [(512, 9, 1), (2048, 7, 3)])
-    + link_of("soil/2", [(1024, 6, 4)])
+  log = flash_lines("soil")
+    + link_lines("soil/1", [(512, 9, 1), (2048, 7, 3)])
+    + link_lines("soil/2", [(1024, 6, 4)])
   with_tool(() => {
-    output = run_fleet("--patch-bytes 700 --goal slowest", log)
+    output = tune("--patch-bytes 700 --goal slowest", log, small_buffer)
     expect output.exit_code == 0
     expect output.stdout.ends_with("""
       pages  bytes  mean time  slowest time
@@ -754,11 +712,11 @@ test "a winner above the patch's size is judged by the patch's" with scenarios {
 }
 
 test "of sizes that are equal for a fleet, the smallest wins" with scenarios {
-  log = flash_of("soil")
-    + link_of("soil/1", [(512, 7, 3), (4096, 9, 1)])
-    + link_of("soil/2", [(512, 5, 5), (4096, 6, 4)])
+  log = flash_lines("soil")
+    + link_lines("soil/1", [(512, 7, 3), (4096, 9, 1)])
+    + link_lines("soil/2", [(512, 5, 5), (4096, 6, 4)])
   with_tool(() => {
-    output = run_fleet("--patch-bytes 4700", log, example_device)
+    output = tune("--patch-bytes 4700", log, large_buffer)
     expect output.exit_code == 0
     expect output.stdout.ends_with("""
       pages  bytes  mean time  slowest time
@@ -784,17 +742,17 @@ test "of sizes that are equal for a fleet, the smallest wins" with scenarios {
 
 test "a device with no other unit than its name, or that can't be tuned, isn't a fleet"
     with scenarios {
-  log = flash_of("soil/4")
-    + link_of("soil", [(512, 5, 1), (2048, 3, 2)])
+  log = flash_lines("soil/4")
+    + link_lines("soil", [(512, 5, 1), (2048, 3, 2)])
     + "soil/4 link 0 ok\nsoil/4 erase 512 -1\n"
     + "soil/ link 512 ok\nsoil/y/1 link 512 ok\nrain/1 link 512 ok\n"
     + "soil/x erase 256 11000\nsoil/x/1 write 256 1700\n"
-    + link_of("soil/x/1", [(256, 5, 1), (512, 4, 2)])
-    + link_of("soil/x", [(512, 1, 0)])
-    + link_of("gate/1", [(512, 9, 1)])
-  listed = fleet_device + "soil/x 256 512 50000 120000\ngate 512 512 50000 120000\n"
+    + link_lines("soil/x/1", [(256, 5, 1), (512, 4, 2)])
+    + link_lines("soil/x", [(512, 1, 0)])
+    + link_lines("gate/1", [(512, 9, 1)])
+  listed = small_buffer + "soil/x 256 512 50000 120000\ngate 512 512 50000 120000\n"
   with_tool(() => {
-    output = run_fleet("--patch-bytes 3000 --goal slowest", log, listed)
+    output = tune("--patch-bytes 3000 --goal slowest", log, listed)
     expect output.exit_code == 1 and output.stderr.contains("unknown device")
     expect output.stdout == """
       log lines: 40 used, 5 rejected (1 negative duration, 3 unknown device, 1 malformed, 0 out of range)
@@ -861,15 +819,14 @@ fn any_attempts(edit rng: random.Rng) -> List<Attempt> {
 }
 
 fn log_of(tried: [Attempt]) -> Text {
-  flash_of("soil/bench")
-    + tried
-      .map(one => "{one.unit} link {one.bytes} {if one.is_lost { "lost" } else { "ok" }}\n")
-      .join("")
+  flash_lines("soil/bench") + tried.map(one => link_line(one.unit, one.bytes, one.is_lost)).join("")
 }
 
 // The section that these lines give if none of them names a unit.
 fn as_one_device(options: Str, tried: [Attempt]) -> Text {
-  after_counts(run_fleet(options, log_of(tried.map(one => Attempt { ..one, unit: "soil" }))))
+  after_counts(
+    tune(options, log_of(tried.map(one => Attempt { ..one, unit: "soil" })), small_buffer)
+  )
 }
 
 fn cells_of(block: Str) -> List<List<Text>> {
@@ -888,10 +845,10 @@ test "a fleet's report agrees with runs on each unit's own lines" (seed: u32, go
   tried = any_attempts(edit rng)
   patch_bytes = [300, 1100, 20_000][rng.below(3)]
   options = "--patch-bytes {patch_bytes} --goal {goal.name}"
-  device = devices.parse(fleet_device)["soil"]
+  device = devices.parse(small_buffer)["soil"]
   sizes = [512, 1024, 1536, 2048].filter(bytes => bytes - 512 < patch_bytes)
   with_tool(() => {
-    section = after_counts(run_fleet(options, log_of(tried)))
+    section = after_counts(tune(options, log_of(tried), small_buffer))
     pooled = as_one_device(options, tried)
     expect section.lines()[..6] == pooled.lines()[..6]
 
@@ -958,24 +915,24 @@ test "a fleet's report is the same in any order, and a rejected line makes no un
     with scenarios {
   var rng = random.new(seed), tried = any_attempts(edit rng)
   with_tool(() => {
-    expected = after_counts(run_fleet("--patch-bytes 20000", log_of(tried)))
+    expected = after_counts(tune("--patch-bytes 20000", log_of(tried), small_buffer))
     for unit in ["soil", "soil/1", "soil/new"] {
       tried.push(Attempt { unit, bytes: 2049, is_lost: true })
     }
 
     rng.shuffle(edit tried)
-    expect after_counts(run_fleet("--patch-bytes 20000", log_of(tried))) == expected
+    expect after_counts(tune("--patch-bytes 20000", log_of(tried), small_buffer)) == expected
   })
 }
 
 // Checks that giving the current size puts `added` straight after the winner's line, and changes
 // nothing else.
 fn expect_advice(options: Str, log: Str, current: Int, added: Str) {
-  plain = run_fleet(options, log, example_device)
+  plain = tune(options, log, large_buffer)
   winner = plain.stdout.lines().first_where(line => line.starts_with("winner: "))
     else panic("the device was tuned")
   expect plain.exit_code == 0
-  expect run_fleet("{options} --current-bytes {current}", log, example_device)
+  expect tune("{options} --current-bytes {current}", log, large_buffer)
     == CommandResult { ..plain, stdout: plain.stdout.replace("{winner}\n", "{winner}\n{added}\n") }
 }
 
@@ -991,7 +948,9 @@ test "the current size is kept for a small gain, and changed for a large one" wi
   })
 }
 
-fn good_link(name: Str) -> Text { flash_of(name) + link_of(name, [(512, 9, 1), (2048, 8, 2)]) }
+fn good_link(name: Str) -> Text {
+  flash_lines(name) + link_lines(name, [(512, 9, 1), (2048, 8, 2)])
+}
 
 test "a current size that holds the whole patch sends it as one chunk" with scenarios {
   with_tool(() => {
@@ -1011,13 +970,13 @@ test "a current size that the device can't use is changed, though it's as fast" 
 }
 
 test "each tuned device gets its own advice, before its warnings" with scenarios {
-  log = flash_of("soil")
-    + link_of("soil", [(512, 4, 2), (2048, 1, 5)])
+  log = flash_lines("soil")
+    + link_lines("soil", [(512, 4, 2), (2048, 1, 5)])
     + good_link("gate")
     + "tank erase 1024 9000\n"
-  listed = example_device + "tank 1024 4096 50000 120000\ngate 256 8192 250000 30000\n"
+  listed = large_buffer + "tank 1024 4096 50000 120000\ngate 256 8192 250000 30000\n"
   with_tool(() => {
-    output = run_fleet("--patch-bytes 5000 --current-bytes 2048", log, listed)
+    output = tune("--patch-bytes 5000 --current-bytes 2048", log, listed)
     expect output.exit_code == 1
     expect output.stdout.contains("""
       winner: 512 bytes (1 page), expected time 3.290 s
@@ -1044,7 +1003,7 @@ test "each tuned device gets its own advice, before its warnings" with scenarios
 test "a current size that isn't a whole number of at least 1 is a bad option" with scenarios {
   value = each("0", "-512", "512.0", "1e3", "1k", "9223372036854775808", "")
   with_tool(() => {
-    output = run_fleet("--patch-bytes 20000 --current-bytes {value}", good_link("soil"))
+    output = tune("--patch-bytes 20000 --current-bytes {value}", good_link("soil"), small_buffer)
     expect output.exit_code == 2 and output.stdout == "" and output.stderr.contains("current-bytes")
   })
 }
@@ -1054,8 +1013,6 @@ test "the help gives the option for the current size" with scenarios {
     expect run_command("--help").stdout.contains("\n  --current-bytes N ")
   })
 }
-
-const example_fleet: Str = embed "../examples/fleet.log"
 
 // The winner is 1024 bytes on the mean, and 512 on the slowest time.
 test "a fleet's current size has both its times, and is judged on the goal" with scenarios {
@@ -1094,10 +1051,10 @@ test "a fleet isn't told to keep a size that its device can't use" with scenario
 // The update takes under half a millisecond at any size, so every time is printed as 0.000 s.
 test "the advice goes by the times before rounding" with scenarios {
   name = each("soil", "soil/1")
-  log = "soil erase 512 0\nsoil write 512 0\n" + link_of(name, [(512, 9, 0), (4096, 9, 0)])
+  log = flash_lines("soil", [(512, 0, 0)]) + link_lines(name, [(512, 9, 0), (4096, 9, 0)])
   listed = "soil 512 4096 1000000000000 10\n"
   with_tool(() => {
-    output = run_fleet("--patch-bytes 4096 --current-bytes 2048", log, listed)
+    output = tune("--patch-bytes 4096 --current-bytes 2048", log, listed)
     expect output.stdout.contains(" time 0.000 s\ncurrent: 2048 bytes, ")
     expect output.stdout.contains(" time 0.000 s\nadvice: change to 4096 bytes\n")
   })
@@ -1121,10 +1078,10 @@ test "the current size's lines agree with the table and with each unit's own lin
   patch_bytes = [300, 1100, 20_000][rng.below(3)]
   current = if rng.chance(0.7) { 512 * rng.between(1, 5) } else { rng.between(1, 3000) }
   options = "--patch-bytes {patch_bytes} --goal {goal.name}"
-  device = devices.parse(fleet_device)["soil"]
+  device = devices.parse(small_buffer)["soil"]
   with_tool(() => {
-    plain = run_fleet(options, log_of(tried))
-    output = run_fleet("{options} --current-bytes {current}", log_of(tried))
+    plain = tune(options, log_of(tried), small_buffer)
+    output = tune("{options} --current-bytes {current}", log_of(tried), small_buffer)
     lines = output.stdout.lines()
     at = lines.find_where(line => line.starts_with("winner: ")) else panic("the device was tuned")
     expect lines[..at + 1] + lines[at + 3..] == plain.stdout.lines()
@@ -1167,11 +1124,6 @@ test "the current size's lines agree with the table and with each unit's own lin
   })
 }
 
-// An erase and a write at each length, with no noise.
-fn exact_flash(name: Str, lengths: [Int]) -> Text {
-  lengths.map(n => "{name} erase {n} {1800 + 41 * n}\n{name} write {n} {400 + 5 * n}\n").join("")
-}
-
 fn luck_warning(lines: Int) -> Text {
   "the slowest unit has only {lines} link lines, so the winner may follow its luck"
 }
@@ -1184,12 +1136,12 @@ fn verdicts(output: CommandResult) -> List<Text> {
 }
 
 test "the slowest goal warns last of all if its unit has few lines" with scenarios {
-  log = exact_flash("soil", [512, 2048])
-    + link_of("soil/1", [(512, 6, 0), (2048, 6, 0)])
-    + link_of("soil/2", [(512, 6, 0), (2048, 5, 1)])
-    + link_of("soil/3", [(512, 6, 0), (2048, 3, 3)])
+  log = flash_lines("soil", noiseless([512, 2048]))
+    + link_lines("soil/1", [(512, 6, 0), (2048, 6, 0)])
+    + link_lines("soil/2", [(512, 6, 0), (2048, 5, 1)])
+    + link_lines("soil/3", [(512, 6, 0), (2048, 3, 3)])
   with_tool(() => {
-    output = run_fleet("--patch-bytes 200000 --goal slowest --current-bytes 2048", log)
+    output = tune("--patch-bytes 200000 --goal slowest --current-bytes 2048", log, small_buffer)
     expect output.exit_code == 0
     expect output.stdout.ends_with("""
       winner: 1536 bytes (3 pages), mean time 68.607 s, slowest time 81.720 s
@@ -1204,16 +1156,16 @@ test "the slowest goal warns last of all if its unit has few lines" with scenari
 
 test "a slowest unit with 99 lines gets the warning, but not one with 100 or a shared link"
     with scenarios {
-  log = ["a", "b", "c"].map(name => exact_flash(name, [512, 2048])).join("")
-    + link_of("a/1", [(512, 40, 10), (2048, 24, 25)])
-    + link_of("a/2", [(512, 5, 0), (2048, 4, 1)])
-    + link_of("b/1", [(512, 40, 10), (2048, 25, 25)])
-    + link_of("b/2", [(512, 5, 0), (2048, 4, 1)])
-    + link_of("c/1", [(512, 28, 2), (2048, 24, 6)])
-    + link_of("c/2", [(512, 1, 3), (2048, 1, 4)])
-  listed = ["a", "b", "c"].map(name => fleet_device.replace("soil", name)).join("")
+  log = ["a", "b", "c"].map(name => flash_lines(name, noiseless([512, 2048]))).join("")
+    + link_lines("a/1", [(512, 40, 10), (2048, 24, 25)])
+    + link_lines("a/2", [(512, 5, 0), (2048, 4, 1)])
+    + link_lines("b/1", [(512, 40, 10), (2048, 25, 25)])
+    + link_lines("b/2", [(512, 5, 0), (2048, 4, 1)])
+    + link_lines("c/1", [(512, 28, 2), (2048, 24, 6)])
+    + link_lines("c/2", [(512, 1, 3), (2048, 1, 4)])
+  listed = ["a", "b", "c"].map(name => "{name} 512 2048 50000 120000\n").join("")
   with_tool(() => {
-    output = run_fleet("--patch-bytes 20000 --goal slowest", log, listed)
+    output = tune("--patch-bytes 20000 --goal slowest", log, listed)
     expect output.exit_code == 0
     expect verdicts(output) == [
       "winner: 1024 bytes (2 pages), mean time 8.248 s, slowest time 9.204 s\nwarning: {luck_warning(99)}",
@@ -1228,16 +1180,16 @@ test "the warning of luck goes by the goal and the first row of the units' table
   seed: u32,
   goal: Goal,
 ) with scenarios {
-  var rng = random.new(seed), log = flash_of("soil")
+  var rng = random.new(seed), log = flash_lines("soil")
   for unit in ["soil/2", "soil", "soil/10", "soil/1"][..rng.between(1, 4)] {
     lines = [1, 9, 10, 12, 99, 100, 101][rng.below(7)]
     lost = [0, 0, lines / 4, lines][rng.below(4)]
-    log.add(link_of(unit, [([512, 2048][rng.below(2)], lines - lost, lost)]))
+    log.add(link_lines(unit, [([512, 2048][rng.below(2)], lines - lost, lost)]))
   }
 
   patch_bytes = [300, 1100, 20_000][rng.below(3)]
   with_tool(() => {
-    output = run_fleet("--patch-bytes {patch_bytes} --goal {goal.name}", log)
+    output = tune("--patch-bytes {patch_bytes} --goal {goal.name}", log, small_buffer)
     first = cells_of(output.stdout.split_text("\n\n").list()[3])[0]
     lines = first[1].to_int() else panic("it's a count")
     is_due = goal == :slowest and first[2] == "own" and lines < 100
@@ -1253,7 +1205,10 @@ fn advice_in(output: CommandResult) -> List<Text> {
 
 test "the advice says why a size can't be kept, and the buffer comes first" with scenarios {
   log = ["a", "b", "c", "d"]
-    .map(name => exact_flash(name, [256, 1024]) + link_of(name, [(256, 26, 4), (1024, 22, 8)]))
+    .map(
+      name => flash_lines(name, noiseless([256, 1024]))
+        + link_lines(name, [(256, 26, 4), (1024, 22, 8)])
+    )
     .join("")
   listed = """
     a 512 1024 50000 120000
@@ -1262,7 +1217,7 @@ test "the advice says why a size can't be kept, and the buffer comes first" with
     d 512 1536 50000 120000
     """
   with_tool(() => {
-    output = run_fleet("--patch-bytes 200000 --current-bytes 1536", log, listed)
+    output = tune("--patch-bytes 200000 --current-bytes 1536", log, listed)
     expect output.exit_code == 0
     expect output.stdout.contains("84.961 s\ncurrent: 1536 bytes, expected time 81.837 s\n")
     expect advice_in(output) == [
@@ -1275,11 +1230,11 @@ test "the advice says why a size can't be kept, and the buffer comes first" with
 }
 
 test "a fleet is told why too, though the times are equal" with scenarios {
-  log = exact_flash("soil", [512, 2048])
-    + link_of("soil/1", [(512, 19, 1), (2048, 18, 2)])
-    + link_of("soil/2", [(512, 9, 1), (2048, 8, 2)])
+  log = flash_lines("soil", noiseless([512, 2048]))
+    + link_lines("soil/1", [(512, 19, 1), (2048, 18, 2)])
+    + link_lines("soil/2", [(512, 9, 1), (2048, 8, 2)])
   with_tool(() => {
-    output = run_fleet("--patch-bytes 1300 --current-bytes 1400", log)
+    output = tune("--patch-bytes 1300 --current-bytes 1400", log, small_buffer)
     expect output.exit_code == 0
     expect output.stdout.ends_with("""
       winner: 1536 bytes (3 pages), mean time 0.449 s, slowest time 0.467 s
@@ -1293,13 +1248,13 @@ test "a fleet is told why too, though the times are equal" with scenarios {
 const no_advice = "none, since the times are too long to compare"
 
 test "there's no advice if a dead unit makes every time too long" with scenarios {
-  log = exact_flash("soil", [4096, 8192])
-    + link_of("soil/1", [(4096, 27, 3), (8192, 24, 6)])
-    + link_of("soil/40", [(16, 0, 10)])
+  log = flash_lines("soil", noiseless([4096, 8192]))
+    + link_lines("soil/1", [(4096, 27, 3), (8192, 24, 6)])
+    + link_lines("soil/40", [(16, 0, 10)])
   current = each(16384, 4096)
   options = "--patch-bytes 200000 --current-bytes {current} --goal {each(Goal.all).name}"
   with_tool(() => {
-    output = run_fleet(options, log, "soil 4096 16384 50000 120000\n")
+    output = tune(options, log, "soil 4096 16384 50000 120000\n")
     expect output.exit_code == 0
     expect output.stdout.contains("""
       winner: 4096 bytes (1 page), mean time over 1e+302 s, slowest time over 1e+302 s
@@ -1311,15 +1266,15 @@ test "there's no advice if a dead unit makes every time too long" with scenarios
 }
 
 test "a size that can't be used, or whose time alone is too long, is still changed" with scenarios {
-  log = exact_flash("a", [2048, 4096])
-    + link_of("a", [(16, 0, 10)])
-    + exact_flash("b", [4096, 8192])
-    + link_of("b", [(32, 0, 10)])
-    + exact_flash("c", [4096, 8192])
-    + link_of("c", [(16, 0, 10)])
+  log = flash_lines("a", noiseless([2048, 4096]))
+    + link_lines("a", [(16, 0, 10)])
+    + flash_lines("b", noiseless([4096, 8192]))
+    + link_lines("b", [(32, 0, 10)])
+    + flash_lines("c", noiseless([4096, 8192]))
+    + link_lines("c", [(16, 0, 10)])
   listed = "a 4096 4096 50000 120000\nb 4096 8192 50000 120000\nc 4096 8192 50000 120000\n"
   with_tool(() => {
-    output = run_fleet("--patch-bytes 200000 --current-bytes 8192", log, listed)
+    output = tune("--patch-bytes 200000 --current-bytes 8192", log, listed)
     expect output.exit_code == 0
     expect output.stdout.count("current: 8192 bytes, expected time over 1e+302 s\n") == 3
     expect advice_in(output) == [
@@ -1332,10 +1287,10 @@ test "a size that can't be used, or whose time alone is too long, is still chang
 
 // A chunk has no cost of its own here, but the fit leaves 1.45519e-11 us for each erase.
 test "of sizes that only rounding tells apart, the smallest wins" with scenarios {
-  log = [1, 2, 4].map(n => "d erase {512 * n} {45000 * n}\nd write {512 * n} {2560 * n}\n").join("")
-    + link_of("d", [(512, 30, 0), (4096, 30, 0)])
+  log = flash_lines("d", [1, 2, 4].map(n => (512 * n, 45000 * n, 2560 * n)))
+    + link_lines("d", [(512, 30, 0), (4096, 30, 0)])
   with_tool(() => {
-    output = run_fleet("--patch-bytes 200000", log, "d 512 4096 50000 0\n")
+    output = tune("--patch-bytes 200000", log, "d 512 4096 50000 0\n")
     expect output.exit_code == 0
     expect output.stdout.contains("\n    1    512    0.82%       50.859 s  *\n")
     expect verdicts(output)
@@ -1353,19 +1308,19 @@ test "if a chunk costs nothing of its own, one page wins for a device, a fleet a
   per_page = rng.between(1000, 90_000)
   per_byte = rng.between(1, 9)
   for n in [1, 2, rng.between(3, 8)] {
-    log.add("d erase {512 * n} {per_page * n}\nd write {512 * n} {per_byte * 512 * n}\n")
+    log.add(flash_lines("d", [(512 * n, per_page * n, per_byte * 512 * n)]))
   }
 
   names = if is_fleet { ["d/1", "d/2"].list() } else { ["d"].list() }
   for name in names {
     delivered = rng.between(5, 40)
     lost = rng.below(4)
-    log.add(link_of(name, [(512, delivered, lost), (4096, delivered, lost)]))
+    log.add(link_lines(name, [(512, delivered, lost), (4096, delivered, lost)]))
   }
 
   options = "--patch-bytes {rng.between(1, 300_000)} --goal {goal.name}"
   with_tool(() => {
-    output = run_fleet(options, log, "d 512 4096 50000 0\n")
+    output = tune(options, log, "d 512 4096 50000 0\n")
     expect output.stdout.contains("\nwinner: 512 bytes (1 page), ")
     if is_fleet {
       expect cells_of(output.stdout.split_text("\n\n").list()[3]).map(row => row[6])
@@ -1377,14 +1332,14 @@ test "if a chunk costs nothing of its own, one page wins for a device, a fleet a
 // An attempt is as likely to be lost at either size. For an 1800-byte patch, if a chunk takes k
 // attempts, 2048 bytes take 190000k + 20900 us and 1024 take 200000k + 22000 us, which is 19 to 20.
 fn run_at_95_percent(goal: Goal, links: Str) -> CommandResult {
-  flash = "d erase 1024 10000\nd erase 2048 19000\nd write 1024 1124\nd write 2048 2148\n"
+  flash = flash_lines("d", [(1024, 10000, 1124), (2048, 19000, 2148)])
   options = "--patch-bytes 1800 --current-bytes 1024 --goal {goal.name}"
-  run_fleet(options, flash + links, "d 1024 2048 80000 10000\n")
+  tune(options, flash + links, "d 1024 2048 80000 10000\n")
 }
 
 test "at exactly 95%, the current size is kept" with scenarios {
   with_tool(() => {
-    output = run_at_95_percent(:mean, link_of("d", [(1024, 50, 0), (2048, 50, 0)]))
+    output = run_at_95_percent(:mean, link_lines("d", [(1024, 50, 0), (2048, 50, 0)]))
     expect output.exit_code == 0
     expect output.stdout.ends_with("""
       winner: 2048 bytes (2 pages), expected time 0.212 s
@@ -1406,7 +1361,7 @@ test "exactly 95% is kept however the fit rounds, for a fleet too" (
   for name in names {
     delivered = rng.between(5, 130)
     lost = rng.below(4)
-    links.add(link_of(name, [(1024, delivered, lost), (2048, delivered, lost)]))
+    links.add(link_lines(name, [(1024, delivered, lost), (2048, delivered, lost)]))
   }
 
   with_tool(() => {
