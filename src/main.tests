@@ -2,6 +2,9 @@
 import random
 import server/scenarios { CommandResult, run_command, write_file }
 import ./helpers { is_close, plain_seconds }
+import ./runs/support/printed {
+  Section, advice_in, after_counts, numbers_in, only_section, seconds_in, sections, warnings_in,
+}
 import ./runs/support/sample_logs {
   example_fleet, example_log, flash_lines, link_line, link_lines, noiseless, repeated_flash,
 }
@@ -15,8 +18,6 @@ const link_log = link_lines("soil", [(256, 400, 100), (1024, 250, 250)])
 
 const command = "--devices devices --patch-bytes 30720"
 const two_logs: [(Str, [u8])] = [("devices", listed_soil), ("flash", flash_log), ("link", link_log)]
-
-fn after_counts(output: CommandResult) -> Text { output.stdout.cut('\n').1 else "" }
 
 test "a whole run" with scenarios {
   with_tool(two_logs, () => {
@@ -46,8 +47,8 @@ test "of equally fast sizes, the smallest wins" with scenarios {
   with_tool(() => {
     log = flash_log + link_lines("soil", [(256, 50, 0), (4096, 50, 0)])
     output = tune("--patch-bytes 5000", log, "soil 256 4096 50000 30000\n")
-    expect output.stdout.lines().filter(line => line.starts_with("winner"))
-      == ["winner: 2560 bytes (10 pages), expected time 1.287 s"]
+    expect only_section(output).winner_line()
+      == "winner: 2560 bytes (10 pages), expected time 1.287 s"
   })
 }
 
@@ -189,38 +190,29 @@ const bad_lines: [Str] = [
   "soil2 erase 150 4294967295",
 ]
 
-fn numbers_in(line: Str) -> List<F64> {
-  line.replace("(", " ").words().filter_map(word => word.to_float())
-}
-
-fn parameters_in(section: Str) -> List<F64> {
-  [_, _, _, erase, write, link, ..] = section.lines() else panic("the device was tuned")
-  numbers_in(erase) + numbers_in(write) + numbers_in(link)[1..]
-}
-
 // Works a device's winner out again, from the parameters that were printed for it.
-fn is_winner_right(section: Str, device: Device) -> Bool {
-  values = parameters_in(section)
-  [bytes, _, time] =
-    numbers_in(section.cut_text("winner:").1?.cut('\n').0 else "") else return false
+fn is_winner_right(section: Section, device: Device) -> Bool {
+  values = section.parameters()
+  winner = section.winner_bytes()
+  [_, _, time] = numbers_in(section.winner_line()) else return false
   sizes = List.filled_by(device.buffer_bytes / device.page_bytes, i => (i + 1) * device.page_bytes)
-  sizes.any(
-    size => F64(size) == bytes and is_close(plain_seconds(values, device, 30720, size), time, 1e-3)
-  ) and sizes.all(size => time <= plain_seconds(values, device, 30720, size) * (1.0 + 1e-3))
+  sizes.has(winner)
+    and is_close(plain_seconds(values, device, 30720, winner), time, 1e-3)
+    and sizes.all(size => time <= plain_seconds(values, device, 30720, size) * (1.0 + 1e-3))
 }
 
 test "each device in a mixed log gets the winner that its own lines give" (seed: u32)
     with scenarios {
   var rng = random.new(seed)
   with_tool(() => {
-    var mixed: List<Text> = bad_lines.map(line => "{line}"), sections = ""
+    var mixed: List<Text> = bad_lines.map(line => "{line}"), expected = ""
     for listed in alike_devices {
       name = listed.cut(' ').0
       own = noisy_lines(edit rng, name)
       write_file("devices", listed)
       section = after_counts(run_command(command, input: own.join("\n")))
-      expect is_winner_right(section, devices.parse(listed)[name])
-      sections.add(section)
+      expect is_winner_right(Section(section), devices.parse(listed)[name])
+      expected.add(section)
       mixed.append(own)
     }
 
@@ -230,7 +222,7 @@ test "each device in a mixed log gets the winner that its own lines give" (seed:
     expect output.exit_code == 0
     expect output.stdout
       == "log lines: {mixed.size - 7} used, 7 rejected "
-        + "(2 negative duration, 2 unknown device, 1 malformed, 2 out of range)\n{sections}"
+        + "(2 negative duration, 2 unknown device, 1 malformed, 2 out of range)\n{expected}"
   })
 }
 
@@ -419,10 +411,6 @@ test "the report and its messages are the same whichever way the lines end" (see
   })
 }
 
-fn warnings_in(printed: Str) -> List<Text> {
-  printed.lines().filter_map(line => "{try line.strip_prefix("warning: ")}")
-}
-
 test "a stall is used, with a warning" with scenarios {
   with_tool(() => {
     output = tune("--patch-bytes 200000", example_log + "soil erase 512 30000000\n", large_buffer)
@@ -487,10 +475,10 @@ test "each device is warned of its own longest stalls, and of no others" (seed: 
     + "soil link 512 ok\nair link 512 ok\nsoil erase 512 2147483648\n"
   with_tool(() => {
     output = tune("--patch-bytes 200000", log, "soil 512 4096 50000 0\nair 512 4096 50000 0\n")
-    for name in ["soil", "air"] {
-      section = output.stdout.split_text("\ndevice ").first_where(part => part.starts_with(name))
-        else panic("each device is printed")
-      expect warnings_in(section).filter(warning => warning.starts_with("one "))
+    [soil, air] = sections(output) else panic("each device is printed")
+    for (name, section) in [("soil", soil), ("air", air)] {
+      expect section.fit.starts_with("device {name}: ")
+      expect warnings_in(section.verdict).filter(warning => warning.starts_with("one "))
         == ["erase", "write"].filter_map(kind => plain_stall_warning(timings, name, kind))
     }
   })
@@ -823,22 +811,38 @@ fn log_of(tried: [Attempt]) -> Text {
 }
 
 // The section that these lines give if none of them names a unit.
-fn as_one_device(options: Str, tried: [Attempt]) -> Text {
-  after_counts(
+fn as_one_device(options: Str, tried: [Attempt]) -> Section {
+  only_section(
     tune(options, log_of(tried.map(one => Attempt { ..one, unit: "soil" })), small_buffer)
   )
 }
 
-fn cells_of(block: Str) -> List<List<Text>> {
-  block.lines()[1..].map(line => line.words().map(word => "{word}"))
+// Each unit's parameters, which come from a run that has no units.
+fn plain_models(options: Str, tried: [Attempt]) -> Map<Text, List<F64>> {
+  pooled = as_one_device(options, tried).parameters()
+  var models = Map<Text, List<F64>>()
+  for unit, own in tried.group_by(one => one.unit) {
+    models[unit] = if own.size >= 10 { as_one_device(options, own).parameters() } else { pooled }
+  }
+
+  models
 }
 
-// The parameters that `seconds` came from were printed to six digits.
-fn shows(cell: Str, seconds: F64) -> Bool {
-  cell.to_float() is some(shown) and (shown - seconds).abs() <= 0.00051 + 1e-4 * seconds
+// The mean and the slowest time in seconds, for units with these parameters.
+fn plain_times(
+  models: Map<Text, List<F64>>,
+  device: Device,
+  patch_bytes: Int,
+  bytes: Int,
+) -> (F64, F64) {
+  times = models.map((_, values) => plain_seconds(values, device, patch_bytes, bytes))
+  (times.sum() / F64(times.size), times.max() else panic("there's a unit"))
 }
 
-// A plain version of the rules, which gets each unit's model from a run that has no units.
+// The parameters that a plain time came from were printed to six digits.
+fn agrees(shown: F64, plain: F64) -> Bool { (shown - plain).abs() <= 0.00051 + 1e-4 * plain }
+
+// A plain version of the rules for a fleet.
 test "a fleet's report agrees with runs on each unit's own lines" (seed: u32, goal: Goal)
     with scenarios {
   var rng = random.new(seed)
@@ -848,54 +852,44 @@ test "a fleet's report agrees with runs on each unit's own lines" (seed: u32, go
   device = devices.parse(small_buffer)["soil"]
   sizes = [512, 1024, 1536, 2048].filter(bytes => bytes - 512 < patch_bytes)
   with_tool(() => {
-    section = after_counts(tune(options, log_of(tried), small_buffer))
-    pooled = as_one_device(options, tried)
-    expect section.lines()[..6] == pooled.lines()[..6]
+    section = only_section(tune(options, log_of(tried), small_buffer))
+    expect section.fit == as_one_device(options, tried).fit
+
+    models = plain_models(options, tried)
+    expect section.candidates.map(row => row.text("bytes")) == sizes.map(bytes => "{bytes}")
+    var scores = Map<Int, F64>()
+    for row in section.candidates {
+      (mean, slowest) = plain_times(models, device, patch_bytes, row.int("bytes"))
+      expect agrees(row.seconds("mean time"), mean) and agrees(row.seconds("slowest time"), slowest)
+      scores[row.int("bytes")] = if goal == :mean { mean } else { slowest }
+    }
+
+    best = section.starred()
+    winner = best.int("bytes")
+    expect scores.all((_, score) => scores[winner] <= score * (1.0 + 1e-4))
+    expect section.winner_line()
+      == "winner: {winner} bytes ({(winner / 512).with_noun("page", "pages")}), "
+        + "mean time {best.text("mean time")}, slowest time {best.text("slowest time")}"
 
     by_unit = tried.group_by(one => one.unit)
-    var models = Map<Text, List<F64>>()
-    for unit, own in by_unit {
-      models[unit] =
-        parameters_in(if own.size >= 10 { as_one_device(options, own) } else { pooled })
-    }
-
-    [_, candidates, units, verdict] = section.split_text("\n\n").list() else panic("it's a fleet")
-    rows = cells_of(candidates)
-    expect rows.map(row => row[1]) == sizes.map(bytes => "{bytes}")
-    var scores = List<F64>()
-    for at, bytes in sizes {
-      times = models.map((_, values) => plain_seconds(values, device, patch_bytes, bytes))
-      mean = times.sum() / F64(times.size)
-      slowest = times.max() else panic("there's a unit")
-      expect shows(rows[at][2], mean) and shows(rows[at][4], slowest)
-      scores.push(if goal == :mean { mean } else { slowest })
-    }
-
-    expect rows.count(row => row.has("*")) == 1
-    best = rows.find_where(row => row.has("*")) else panic("one row has a star")
-    expect scores.all(score => scores[best] <= score * (1.0 + 1e-4))
-    expect verdict.lines()[0]
-      == "winner: {sizes[best]} bytes ({(best + 1).with_noun("page", "pages")}), "
-        + "mean time {rows[best][2]} s, slowest time {rows[best][4]} s"
-
-    listed = cells_of(units)
-    sent_bytes = min(sizes[best], patch_bytes)
-    expect listed.map(row => row[0]).sorted() == by_unit.keys().sorted()
-    expect listed[0][4] == rows[best][4]
-    expect listed.map(row => row[4].to_float() else panic("it's a time")).reversed().is_sorted()
-    for row in listed {
-      lines = by_unit[row[0]].size
-      values = models[row[0]]
+    sent_bytes = min(winner, patch_bytes)
+    expect section.units.map(row => row.text("unit")).sorted() == by_unit.keys().sorted()
+    expect section.units[0].text("time") == best.text("slowest time")
+    expect section.units.map(row => row.seconds("time")).reversed().is_sorted()
+    for row in section.units {
+      lines = by_unit[row.text("unit")].size
+      values = models[row.text("unit")]
       lost = 1.0 - (-values[4] - values[5] * F64(sent_bytes)).exp()
-      own_best = row[6].to_int() else panic("it's a size")
       least = sizes.map(bytes => plain_seconds(values, device, patch_bytes, bytes)).min()
         else panic("there's a size")
-      expect row[1] == "{lines}" and row[2] == if lines >= 10 { "own" } else { "shared" }
-      expect row[3].trim_chars(ascii_set("<>%")).to_float() is some(shown)
+      at_own_best = plain_seconds(values, device, patch_bytes, row.int("best bytes"))
+      expect row.text("lines") == "{lines}"
+      expect row.text("link") == if lines >= 10 { "own" } else { "shared" }
+      expect row.text("P(lost)").trim_chars(ascii_set("<>%")).to_float() is some(shown)
         and (shown - 100.0 * lost).abs() < 0.0101
-      expect shows(row[4], plain_seconds(values, device, patch_bytes, sizes[best]))
-      expect shows(row[7], least)
-        and shows(row[7], plain_seconds(values, device, patch_bytes, own_best))
+      expect agrees(row.seconds("time"), plain_seconds(values, device, patch_bytes, winner))
+      expect agrees(row.seconds("best time"), least)
+        and agrees(row.seconds("best time"), at_own_best)
     }
 
     fitted = by_unit.values().filter(own => own.size >= 10)
@@ -907,7 +901,7 @@ test "a fleet's report agrees with runs on each unit's own lines" (seed: u32, go
       "for {dead} of {by_unit.size} units, every logged chunk was lost",
       "for {outside} of {by_unit.size} units, the winner is outside the lengths in the link lines",
     ].filter(warning => not warning.starts_with("for 0 "))
-    expect warnings_in(verdict).filter(warning => warning.starts_with("for ")) == due
+    expect warnings_in(section.verdict).filter(warning => warning.starts_with("for ")) == due
   })
 }
 
@@ -1060,12 +1054,6 @@ test "the advice goes by the times before rounding" with scenarios {
   })
 }
 
-// The mean and the slowest time in seconds, for units with these parameters.
-fn plain_times(models: [List<F64>], device: Device, patch_bytes: Int, bytes: Int) -> (F64, F64) {
-  times = models.map(values => plain_seconds(values, device, patch_bytes, bytes))
-  (times.sum() / F64(times.size), times.max() else panic("there's a unit"))
-}
-
 // A plain version of the rules for a current size, which may be any size at all.
 test "the current size's lines agree with the table and with each unit's own lines" (
   seed: u32,
@@ -1087,28 +1075,27 @@ test "the current size's lines agree with the table and with each unit's own lin
     expect lines[..at + 1] + lines[at + 3..] == plain.stdout.lines()
     expect output.exit_code == plain.exit_code and output.stderr == plain.stderr
 
-    models = tried.group_by(one => one.unit).map((_, own) => {
-      parameters_in(as_one_device(options, if own.size >= 10 { own } else { tried }))
-    })
-
+    // The line names each time as the table does. A device's one time is its mean and its slowest.
+    models = plain_models(options, tried)
     (mean, slowest) = plain_times(models, device, patch_bytes, current)
-    shown = lines[at + 1].words().list()
-    times = if is_fleet { [shown[5], "s", shown[9], "s"].list() } else { [shown[5], "s"].list() }
-    expect shows(shown[5], mean) and shows(times[times.size - 2], slowest)
-    expect lines[at + 1]
-      == if is_fleet {
-        "current: {current} bytes, mean time {times[0]} s, slowest time {times[2]} s"
-      } else {
-        "current: {current} bytes, expected time {times[0]} s"
-      }
-
-    for row in cells_of(plain.stdout.split_text("\n\n").list()[2]) {
-      if row[1] == "{current}" {
-        expect row[if is_fleet { 2 } else { 3 }..].join(" ").trim_suffix(" *") == times.join(" ")
-      }
+    columns: List<(Str, F64)> = if is_fleet {
+      [("mean time", mean), ("slowest time", slowest)]
+    } else {
+      [("expected time", mean)]
     }
 
-    winner = lines[at].words().get(1)?.to_int() else panic("it's a size")
+    section = only_section(plain)
+    current_row = section.candidates.first_where(row => row.int("bytes") == current)
+    times = lines[at + 1].strip_prefix("current: {current} bytes, ")?.split_text(", ").list()
+      else panic("the current size follows the winner")
+    expect times.size == columns.size
+    for index, (heading, seconds) in columns {
+      shown = times[index].strip_prefix("{heading} ") else panic("the time is named")
+      expect agrees(seconds_in(shown), seconds)
+      if current_row is some(row) { expect shown == row.text(heading) }
+    }
+
+    winner = section.winner_bytes()
     (winner_mean, winner_slowest) = plain_times(models, device, patch_bytes, winner)
     share = if goal == :mean { winner_mean / mean } else { winner_slowest / slowest }
     is_allowed = [512, 1024, 1536, 2048].has(current)
@@ -1126,13 +1113,6 @@ test "the current size's lines agree with the table and with each unit's own lin
 
 fn luck_warning(lines: Int) -> Text {
   "the slowest unit has only {lines} link lines, so the winner may follow its luck"
-}
-
-// What's printed for each device, from its winner's line on.
-fn verdicts(output: CommandResult) -> List<Text> {
-  output.stdout.split_text("\n\n")
-    .filter(block => block.starts_with("winner: "))
-    .map(block => "{block.trim_end()}")
 }
 
 test "the slowest goal warns last of all if its unit has few lines" with scenarios {
@@ -1167,7 +1147,7 @@ test "a slowest unit with 99 lines gets the warning, but not one with 100 or a s
   with_tool(() => {
     output = tune("--patch-bytes 20000 --goal slowest", log, listed)
     expect output.exit_code == 0
-    expect verdicts(output) == [
+    expect sections(output).map(section => section.verdict) == [
       "winner: 1024 bytes (2 pages), mean time 8.248 s, slowest time 9.204 s\nwarning: {luck_warning(99)}",
       "winner: 1024 bytes (2 pages), mean time 8.221 s, slowest time 9.150 s",
       "winner: 2048 bytes (4 pages), mean time 6.797 s, slowest time 7.120 s",
@@ -1190,17 +1170,13 @@ test "the warning of luck goes by the goal and the first row of the units' table
   patch_bytes = [300, 1100, 20_000][rng.below(3)]
   with_tool(() => {
     output = tune("--patch-bytes {patch_bytes} --goal {goal.name}", log, small_buffer)
-    first = cells_of(output.stdout.split_text("\n\n").list()[3])[0]
-    lines = first[1].to_int() else panic("it's a count")
-    is_due = goal == :slowest and first[2] == "own" and lines < 100
+    first = only_section(output).units[0]
+    lines = first.int("lines")
+    is_due = goal == :slowest and first.text("link") == "own" and lines < 100
     expect output.exit_code == 0
     expect output.stdout.count("luck") == Int(is_due)
     expect output.stdout.ends_with("\nwarning: {luck_warning(lines)}\n") == is_due
   })
-}
-
-fn advice_in(output: CommandResult) -> List<Text> {
-  output.stdout.lines().filter_map(line => "{try line.strip_prefix("advice: ")}")
 }
 
 test "the advice says why a size can't be kept, and the buffer comes first" with scenarios {
@@ -1220,7 +1196,7 @@ test "the advice says why a size can't be kept, and the buffer comes first" with
     output = tune("--patch-bytes 200000 --current-bytes 1536", log, listed)
     expect output.exit_code == 0
     expect output.stdout.contains("84.961 s\ncurrent: 1536 bytes, expected time 81.837 s\n")
-    expect advice_in(output) == [
+    expect advice_in(output.stdout) == [
       "change to 1024 bytes, since 1536 is above the receive buffer",
       "change to 2048 bytes, since 1536 is not a whole number of pages",
       "change to 1024 bytes, since 1536 is above the receive buffer",
@@ -1277,7 +1253,7 @@ test "a size that can't be used, or whose time alone is too long, is still chang
     output = tune("--patch-bytes 200000 --current-bytes 8192", log, listed)
     expect output.exit_code == 0
     expect output.stdout.count("current: 8192 bytes, expected time over 1e+302 s\n") == 3
-    expect advice_in(output) == [
+    expect advice_in(output.stdout) == [
       "change to 4096 bytes, since 8192 is above the receive buffer",
       "change to 4096 bytes",
       no_advice,
@@ -1293,8 +1269,8 @@ test "of sizes that only rounding tells apart, the smallest wins" with scenarios
     output = tune("--patch-bytes 200000", log, "d 512 4096 50000 0\n")
     expect output.exit_code == 0
     expect output.stdout.contains("\n    1    512    0.82%       50.859 s  *\n")
-    expect verdicts(output)
-      == ["winner: 512 bytes (1 page), expected time 50.859 s\nwarning: no logged chunk was lost"]
+    expect only_section(output).verdict
+      == "winner: 512 bytes (1 page), expected time 50.859 s\nwarning: no logged chunk was lost"
   })
 }
 
@@ -1323,8 +1299,7 @@ test "if a chunk costs nothing of its own, one page wins for a device, a fleet a
     output = tune(options, log, "d 512 4096 50000 0\n")
     expect output.stdout.contains("\nwinner: 512 bytes (1 page), ")
     if is_fleet {
-      expect cells_of(output.stdout.split_text("\n\n").list()[3]).map(row => row[6])
-        == ["512", "512"]
+      expect only_section(output).units.map(row => row.text("best bytes")) == ["512", "512"]
     }
   })
 }
@@ -1367,6 +1342,6 @@ test "exactly 95% is kept however the fit rounds, for a fleet too" (
   with_tool(() => {
     output = run_at_95_percent(goal, links)
     expect output.stdout.contains("\nwinner: 2048 bytes ")
-    expect advice_in(output) == ["keep 1024 bytes"]
+    expect advice_in(output.stdout) == ["keep 1024 bytes"]
   })
 }

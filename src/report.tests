@@ -1,4 +1,5 @@
 import ./helpers { plain_seconds, tallies }
+import ./runs/support/printed { Section }
 
 const fit = Fit {
   model: Model {
@@ -57,25 +58,25 @@ test "the one starred row is the fastest, and the winner's line repeats it" (
   values = [500.0, 2000.0, 100.0, 4.0, hazard.fixed, hazard.per_unit]
   fitted = Fit { ..fit, model: Model { ..fit.model, hazard } }
   text = tuning(samples_with([(100, 9, 1)]), fitted, device, patch_bytes, none)
-  rows = text.split_text("\n\n").list()[1].lines()[1..].map(line => line.words().list())
+  section = Section(text)
 
   sizes = List.filled_by(buffer_bytes / page_bytes, i => (i + 1) * page_bytes)
   times = sizes.map(bytes => plain_seconds(values, device, patch_bytes, bytes))
-  expect rows.size == sizes.count(bytes => bytes - page_bytes < patch_bytes)
-  for i, row in rows {
+  expect section.candidates.size == sizes.count(bytes => bytes - page_bytes < patch_bytes)
+  for i, row in section.candidates {
     lost = 1.0 - (-0.1 - hazard.per_unit * F64(min(sizes[i], patch_bytes))).exp()
-    expect row[0] == "{i + 1}" and row[1] == "{sizes[i]}"
-    expect row[2].trim_suffix("%").to_float() is some(shown)
+    expect row.text("pages") == "{i + 1}" and row.text("bytes") == "{sizes[i]}"
+    expect row.text("P(lost)").trim_suffix("%").to_float() is some(shown)
       and (shown - 100.0 * lost).abs() < 0.0051
-    expect row[3].to_float() is some(shown) and (shown - times[i]).abs() < 0.00051
+    expect (row.seconds("expected time") - times[i]).abs() < 0.00051
   }
 
-  expect rows.count(row => row.has("*")) == 1
-  best = rows.find_where(row => row.has("*")) else panic("one row has a star")
+  starred = section.starred()
+  best = starred.int("pages") - 1
   expect times.all(time => times[best] <= time * (1.0 + 1e-9))
   pages = if best == 0 { "1 page" } else { "{best + 1} pages" }
   expect text.lines().filter(line => line.starts_with("winner"))
-    == ["winner: {sizes[best]} bytes ({pages}), expected time {rows[best][3]} s"]
+    == ["winner: {sizes[best]} bytes ({pages}), expected time {starred.text("expected time")}"]
 }
 
 test "a probability is never printed as 0 or 1" (probability: Probability) {
