@@ -2,26 +2,19 @@
 import random
 import server/scenarios { CommandResult, run_command, write_file }
 import ./helpers { is_close, plain_seconds }
+import ./runs/support/drawn_logs { alike_devices, bad_lines, noisy_lines }
 import ./runs/support/printed {
   Section, advice_in, after_counts, numbers_in, only_section, seconds_in, sections, warnings_in,
 }
 import ./runs/support/sample_logs {
-  example_fleet, example_log, flash_lines, link_line, link_lines, noiseless, repeated_flash,
+  example_fleet, example_log, flash_lines, flash_log, link_line, link_lines, noiseless,
+  repeated_flash, short_log,
 }
-import ./runs/support/tool { large_buffer, small_buffer, tune, with_tool }
-
-const listed_soil = "soil 256 1100 50000 30000\n"
-const flash_log = flash_lines("soil", [(256, 21000, 1324), (1024, 81000, 4396)])
-
-// Short chunks are lost a fifth of the time, and long ones half of the time.
-const link_log = link_lines("soil", [(256, 400, 100), (1024, 250, 250)])
-
-const command = "--devices devices --patch-bytes 30720"
-const two_logs: [(Str, [u8])] = [("devices", listed_soil), ("flash", flash_log), ("link", link_log)]
+import ./runs/support/tool { large_buffer, small_buffer, tune, two_logs, usual_options, with_tool }
 
 test "a whole run" with scenarios {
   with_tool(two_logs, () => {
-    output = run_command("{command} flash link")
+    output = run_command("{usual_options} flash link")
     expect output.exit_code == 0 and output.stderr == ""
     expect output.stdout.lines().filter(line => not line.starts_with("fit:")).join("\n") == """
       log lines: 1004 used, 0 rejected (0 negative duration, 0 unknown device, 0 malformed, 0 out of range)
@@ -52,70 +45,11 @@ test "of equally fast sizes, the smallest wins" with scenarios {
   })
 }
 
-test "logs may come from standard input, and in any order" with scenarios {
-  with_tool(two_logs, () => {
-    expected = run_command("{command} flash link")
-    backwards = (flash_log + link_log).lines().reversed().join("\n")
-    expect run_command(command, input: backwards) == expected
-    expect run_command("{command} link -", input: flash_log) == expected
-  })
-}
-
-test "a log that's named twice counts twice, and a last line needs no ending" with scenarios {
-  with_tool(two_logs, () => {
-    twice = flash_log.repeat(2).trim_end()
-    expect run_command("{command} flash flash link")
-      == run_command("{command} - link", input: twice)
-    expect run_command("{command} flash flash link").stdout.starts_with("log lines: 1008 used, 0 ")
-  })
-}
-
-test "a byte-order mark is dropped only at the start of an input" with scenarios {
-  with_tool(two_logs, () => {
-    marked = "\u{feff}{flash_log}"
-    write_file("marked", marked)
-    expect run_command("{command} link marked -", input: marked)
-      == run_command("{command} link flash flash")
-    expect run_command("{command} link -", input: marked + marked).stderr
-      == "chunk-tuner: -: line 5: first line rejected as: unknown device\n"
-  })
-}
-
-test "rejected lines are counted, and change nothing else" with scenarios {
-  with_tool(two_logs, () => {
-    write_file(
-      "bad",
-      """
-        # bad
-        soil erase 256 -9
-        sea link 256 lost
-        soil write 512 -1
-        soil
-        soil link 1101 lost
-        soil erase 256 2147483648
-        """,
-    )
-    output = run_command("{command} flash bad link")
-    expect output.exit_code == 0
-    expect output.stdout.lines()[0]
-      == "log lines: 1004 used, 6 rejected "
-        + "(2 negative duration, 1 unknown device, 1 malformed, 2 out of range)"
-    expect after_counts(output) == after_counts(run_command("{command} flash link"))
-    expect output.stderr == """
-      chunk-tuner: bad: line 2: first line rejected as: negative duration
-      chunk-tuner: bad: line 3: first line rejected as: unknown device
-      chunk-tuner: bad: line 5: first line rejected as: malformed
-      chunk-tuner: bad: line 6: first line rejected as: out of range
-
-      """
-  })
-}
-
 test "a device that lacks lines isn't tuned, and doesn't affect the others" with scenarios {
   with_tool(two_logs, () => {
-    alone = after_counts(run_command("{command} flash link"))
+    alone = after_counts(run_command("{usual_options} flash link"))
     write_file("devices", "air 64 64 9600 0\nsoil 256 1100 50000 30000\n")
-    output = run_command("{command} flash link -", input: "air erase 64 5\nair write 64 5\n")
+    output = run_command("{usual_options} flash link -", input: "air erase 64 5\nair write 64 5\n")
     expect output.exit_code == 1
     expect output.stderr == "chunk-tuner: not every device could be tuned\n"
     expect after_counts(output)
@@ -132,12 +66,12 @@ test "input that can't be used stops the run before it prints" with scenarios {
   with_tool(two_logs, () => {
     expect run_command("--devices devices flash").exit_code == 2
     expect run_command("--devices devices --patch-bytes 0 flash").exit_code == 2
-    expect run_command("{command} flash gone") == refusal("gone: no such file or folder")
+    expect run_command("{usual_options} flash gone") == refusal("gone: no such file or folder")
     expect run_command("--devices gone --patch-bytes 1") == refusal("gone: no such file or folder")
     write_file("devices", "# nothing\n")
-    expect run_command(command) == refusal("devices: no device is listed")
+    expect run_command(usual_options) == refusal("devices: no device is listed")
     write_file("devices", "soil 256 255 50000 0\n")
-    expect run_command(command)
+    expect run_command(usual_options)
       == refusal("devices: line 1: the receive buffer can't hold one flash page")
   })
 }
@@ -159,37 +93,6 @@ test "any usable logs settle on a winner" (first: Record, others: List<Record>) 
   })
 }
 
-// The names are alike and the hardware isn't, so that a mix-up shows.
-const alike_devices: [Str] = [
-  "soil 256 1900 50000 30000",
-  "Soil 100 1800 9600 5000",
-  "soil2 512 4096 250000 90000",
-]
-
-// Noisy lines of each kind. There are few lengths, so that they repeat within a device and across
-// them.
-fn noisy_lines(edit rng: random.Rng, name: Str) -> List<Text> {
-  var lines = List<Text>()
-  for _ in 0..rng.between(1, 30) {
-    bytes = 150 * rng.between(1, 12)
-    lines.push("{name} erase {bytes} {80 * bytes + rng.below(9000)}")
-    lines.push("{name} write {bytes} {4 * bytes + rng.below(900)}")
-    lines.push("{name} link {bytes} {if rng.below(3000) < bytes { "lost" } else { "ok" }}")
-  }
-
-  lines
-}
-
-const bad_lines: [Str] = [
-  "soil erase 150 -1",
-  "Soil write 300 -70000",
-  "SOIL link 150 lost",
-  "soil3 write 150 9",
-  "soil2 link 150",
-  "Soil link 1801 lost",
-  "soil2 erase 150 4294967295",
-]
-
 // Works a device's winner out again, from the parameters that were printed for it.
 fn is_winner_right(section: Section, device: Device) -> Bool {
   values = section.parameters()
@@ -210,7 +113,7 @@ test "each device in a mixed log gets the winner that its own lines give" (seed:
       name = listed.cut(' ').0
       own = noisy_lines(edit rng, name)
       write_file("devices", listed)
-      section = after_counts(run_command(command, input: own.join("\n")))
+      section = after_counts(run_command(usual_options, input: own.join("\n")))
       expect is_winner_right(Section(section), devices.parse(listed)[name])
       expected.add(section)
       mixed.append(own)
@@ -218,7 +121,7 @@ test "each device in a mixed log gets the winner that its own lines give" (seed:
 
     rng.shuffle(edit mixed)
     write_file("devices", alike_devices.join("\n"))
-    output = run_command(command, input: mixed.join("\n"))
+    output = run_command(usual_options, input: mixed.join("\n"))
     expect output.exit_code == 0
     expect output.stdout
       == "log lines: {mixed.size - 7} used, 7 rejected "
@@ -226,188 +129,15 @@ test "each device in a mixed log gets the winner that its own lines give" (seed:
   })
 }
 
-// The proof of this starts at add_line, so this also moves lines between files and standard input.
-test "the report is the same however the lines are shuffled and split" (seed: u32) with scenarios {
-  var rng = random.new(seed)
-  var lines: List<Text> = bad_lines.map(line => "{line}") + ["", "# a comment"]
-  for listed in alike_devices { lines.append(noisy_lines(edit rng, listed.cut(' ').0)) }
-  with_tool(() => {
-    write_file("devices", alike_devices.join("\n"))
-    expected = run_command(command, input: lines.join("\n"))
-    rng.shuffle(edit lines)
-    first = rng.below(lines.size + 1)
-    second = first + rng.below(lines.size + 1 - first)
-    write_file("early", lines[..first].join("\n"))
-    write_file("late", lines[second..].join("\r\n"))
-    output = run_command("{command} early - late", input: lines[first..second].join("\n"))
-    expect expected.exit_code == 0 and output.exit_code == 0
-    expect output.stdout == expected.stdout
-  })
-}
-
 test "a listed device that the logs never name isn't given another's lines" with scenarios {
   with_tool(two_logs, () => {
-    alone = after_counts(run_command("{command} flash link"))
+    alone = after_counts(run_command("{usual_options} flash link"))
     write_file("devices", "soil 256 1100 50000 30000\nair 64 64 9600 0\n")
-    output = run_command("{command} flash link")
+    output = run_command("{usual_options} flash link")
     expect output.exit_code == 1
     expect after_counts(output)
       == "{alone}\ndevice air: 64-byte pages, 64-byte buffer\n"
         + "not tuned: the logs have no usable erase line for it\n"
-  })
-}
-
-test "an impossible line doesn't change the example's winner" with scenarios {
-  line = each("soil link 409600 ok", "soil erase 512 4294967295")
-  with_tool(() => {
-    output = tune("--patch-bytes 200000", example_log + line, large_buffer)
-    expect output.stdout.ends_with("\nwinner: 1536 bytes (3 pages), expected time 82.844 s\n")
-    expect output.stderr.ends_with("field.log: line 156: first line rejected as: out of range\n")
-  })
-}
-
-fn short_log() -> Text {
-  flash_lines("soil", repeated_flash) + link_lines("soil", [(512, 24, 6), (4096, 12, 18)])
-}
-
-const short_report = """
-
-  device soil: 512-byte pages, 4096-byte buffer
-  fit:   7 steps, loss 2.11605 -> 1.47
-  erase: 2000 us + 21000 us per page
-  write: 466.667 us + 5.14323 us per byte
-  link:  P(lost) = 1 - exp(-(0.131754 + 0.000190539 per byte))
-
-  pages  bytes  P(lost)  expected time
-      1    512   20.49%      109.457 s
-      2   1024   27.88%       86.678 s
-      3   1536   34.59%       82.459 s  *
-      4   2048   40.67%       83.162 s
-      5   2560   46.18%       86.396 s
-      6   3072   51.18%       91.034 s
-      7   3584   55.72%       96.657 s
-      8   4096   59.84%      103.467 s
-
-  winner: 1536 bytes (3 pages), expected time 82.459 s
-
-  """
-
-test "lines that are out of range are counted, and the first is named" with scenarios {
-  with_tool(() => {
-    expect tune(
-      "--patch-bytes 200000",
-      short_log() + "soil link 409600 ok\nsoil erase 512 4294967295\n",
-      large_buffer,
-    )
-      == CommandResult {
-        stdout: "log lines: 66 used, 2 rejected "
-          + "(0 negative duration, 0 unknown device, 0 malformed, 2 out of range)\n{short_report}",
-        stderr: "chunk-tuner: field.log: line 67: first line rejected as: out of range\n",
-      }
-  })
-}
-
-test "a line that fills the buffer is used, and every other reason comes before the range"
-    with scenarios {
-  with_tool(() => {
-    log = short_log() + """
-      soil erase 4096 170000
-      soil erase 4097 170000
-      soil write 4096 21500
-      soil write 4097 21500
-      soil link 4097 lost
-      soil write 512 2147483648
-      soil erase 9999 -1
-      mud link 9999 ok
-      soil link 9999 maybe
-      soil write 512 9223372036854775808
-      """
-    output = tune("--patch-bytes 200000", log, large_buffer)
-    expect output.exit_code == 0
-    expect output.stdout.starts_with(
-      "log lines: 68 used, 8 rejected "
-        + "(1 negative duration, 1 unknown device, 2 malformed, 4 out of range)\n"
-    )
-    expect output.stdout.contains("\nwrite: 474.242 us + 5.13435 us per byte\n")
-    expect output.stdout.ends_with("\nwinner: 1536 bytes (3 pages), expected time 82.458 s\n")
-  })
-}
-
-test "a device whose link lines are all out of range isn't tuned" with scenarios {
-  with_tool(() => {
-    output = tune(
-      "--patch-bytes 200000",
-      flash_lines("soil", repeated_flash) + link_lines("soil", [(8192, 1, 1)]),
-      large_buffer,
-    )
-    expect output.exit_code == 1
-    expect output.stdout == """
-      log lines: 6 used, 2 rejected (0 negative duration, 0 unknown device, 0 malformed, 2 out of range)
-
-      device soil: 512-byte pages, 4096-byte buffer
-      not tuned: the logs have no usable link line for it
-
-      """
-  })
-}
-
-test "a log with lone CRs is read beside a good one" with scenarios {
-  with_tool(() => {
-    write_file("console", example_log.replace("\n", "\r"))
-    twice = tune("--patch-bytes 200000", example_log + example_log, large_buffer)
-    expect run_command(
-      "--devices devices --patch-bytes 200000 console -",
-      input: example_log,
-    ).stdout == twice.stdout
-  })
-}
-
-test "lone CRs end lines in the device list too, and count for line numbers" with scenarios {
-  with_tool(() => {
-    log = "# from the console\r\n# unit 7\rsoil write 512 -4\r" + short_log().replace("\n", "\r")
-    expect tune(
-      "--patch-bytes 200000",
-      log,
-      "# name page buffer rate ack\rsoil 512 4096 50000 120000\r",
-    )
-      == CommandResult {
-        stdout: "log lines: 66 used, 1 rejected "
-          + "(1 negative duration, 0 unknown device, 0 malformed, 0 out of range)\n{short_report}",
-        stderr: "chunk-tuner: field.log: line 3: first line rejected as: negative duration\n",
-      }
-  })
-}
-
-// Ends each line with LF, CR LF or CR, and the last perhaps with nothing.
-fn with_any_endings(edit rng: random.Rng, lines: [Text]) -> Text {
-  var text = ""
-  for index, line in lines {
-    var endings: List<Text> = ["\r\n", "\r"]
-    if not (line.is_empty() and text.ends_with("\r")) { endings.push("\n") }  // Or it's one CR LF.
-    if index == lines.size - 1 { endings.push("") }
-    text.add(line + endings[rng.below(endings.size)])
-  }
-
-  text
-}
-
-test "the report and its messages are the same whichever way the lines end" (seed: u32)
-    with scenarios {
-  var rng = random.new(seed)
-  skipped: List<Text> = ["", "", " ", "# a comment"]
-  var listed = skipped + alike_devices.map(line => "{line}")
-  var lines = skipped + bad_lines.map(line => "{line}")
-  for device in alike_devices { lines.append(noisy_lines(edit rng, device.cut(' ').0)) }
-  if rng.chance(0.2) { listed.push("a mistake") }
-  rng.shuffle(edit listed)
-  rng.shuffle(edit lines)
-  with_tool(() => {
-    expected = tune("--patch-bytes 200000", lines.join("\n"), listed.join("\n"))
-    expect tune(
-      "--patch-bytes 200000",
-      with_any_endings(edit rng, lines),
-      with_any_endings(edit rng, listed),
-    ) == expected
   })
 }
 
