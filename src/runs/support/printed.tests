@@ -87,3 +87,9 @@ pub fn Section.winner_line(self) -> Text { @verdict.cut('\n').0 }
 pub fn Section.winner_bytes(self) -> Int {
   @verdict.strip_prefix("winner: ")?.cut(' ').0.to_int() else panic("the winner comes first")
 }
+
+pub const few_lines = "apart from the commonest length, there are fewer than 30 link lines"
+
+pub fn luck_warning(lines: Int) -> Text {
+  "the slowest unit has only {lines} link lines, so the winner may follow its luck"
+}
