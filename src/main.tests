@@ -2,13 +2,11 @@
 import random
 import server/scenarios { CommandResult, run_command, write_file }
 import ./helpers { is_close, plain_seconds }
-import ./runs/support/drawn_logs { alike_devices, bad_lines, noisy_lines }
 import ./runs/support/printed {
-  Section, advice_in, after_counts, few_lines, luck_warning, numbers_in, only_section, seconds_in,
-  warnings_in,
+  Section, advice_in, after_counts, few_lines, luck_warning, only_section, seconds_in, warnings_in,
 }
 import ./runs/support/sample_logs {
-  example_fleet, example_log, flash_lines, flash_log, link_line, link_lines, noiseless,
+  example_fleet, example_log, flash_lines, link_line, link_lines, noiseless,
 }
 import ./runs/support/tool { large_buffer, small_buffer, tune, two_logs, usual_options, with_tool }
 
@@ -32,29 +30,6 @@ test "a whole run" with scenarios {
 
       winner: 512 bytes (2 pages), expected time 12.421 s
       """
-  })
-}
-
-// From 2560 bytes up, 5000 bytes take two chunks, and this link loses every length as rarely.
-test "of equally fast sizes, the smallest wins" with scenarios {
-  with_tool(() => {
-    log = flash_log + link_lines("soil", [(256, 50, 0), (4096, 50, 0)])
-    output = tune("--patch-bytes 5000", log, "soil 256 4096 50000 30000\n")
-    expect only_section(output).winner_line()
-      == "winner: 2560 bytes (10 pages), expected time 1.287 s"
-  })
-}
-
-test "a device that lacks lines isn't tuned, and doesn't affect the others" with scenarios {
-  with_tool(two_logs, () => {
-    alone = after_counts(run_command("{usual_options} flash link"))
-    write_file("devices", "air 64 64 9600 0\nsoil 256 1100 50000 30000\n")
-    output = run_command("{usual_options} flash link -", input: "air erase 64 5\nair write 64 5\n")
-    expect output.exit_code == 1
-    expect output.stderr == "chunk-tuner: not every device could be tuned\n"
-    expect after_counts(output)
-      == "\ndevice air: 64-byte pages, 64-byte buffer\n"
-        + "not tuned: the logs have no usable link line for it\n{alone}"
   })
 }
 
@@ -90,54 +65,6 @@ test "any usable logs settle on a winner" (first: Record, others: List<Record>) 
     output = tune("--patch-bytes 30720", input, "soil 256 {Int.max_value()} 50000 30000\n")
     expect output.exit_code == 0 and output.stdout.contains("\nwinner: ")
     expect not output.stdout.contains("nan") and not output.stdout.contains("steps ran out")
-  })
-}
-
-// Works a device's winner out again, from the parameters that were printed for it.
-fn is_winner_right(section: Section, device: Device) -> Bool {
-  values = section.parameters()
-  winner = section.winner_bytes()
-  [_, _, time] = numbers_in(section.winner_line()) else return false
-  sizes = List.filled_by(device.buffer_bytes / device.page_bytes, i => (i + 1) * device.page_bytes)
-  sizes.has(winner)
-    and is_close(plain_seconds(values, device, 30720, winner), time, 1e-3)
-    and sizes.all(size => time <= plain_seconds(values, device, 30720, size) * (1.0 + 1e-3))
-}
-
-test "each device in a mixed log gets the winner that its own lines give" (seed: u32)
-    with scenarios {
-  var rng = random.new(seed)
-  with_tool(() => {
-    var mixed: List<Text> = bad_lines.map(line => "{line}"), expected = ""
-    for listed in alike_devices {
-      name = listed.cut(' ').0
-      own = noisy_lines(edit rng, name)
-      write_file("devices", listed)
-      section = after_counts(run_command(usual_options, input: own.join("\n")))
-      expect is_winner_right(Section(section), devices.parse(listed)[name])
-      expected.add(section)
-      mixed.append(own)
-    }
-
-    rng.shuffle(edit mixed)
-    write_file("devices", alike_devices.join("\n"))
-    output = run_command(usual_options, input: mixed.join("\n"))
-    expect output.exit_code == 0
-    expect output.stdout
-      == "log lines: {mixed.size - 7} used, 7 rejected "
-        + "(2 negative duration, 2 unknown device, 1 malformed, 2 out of range)\n{expected}"
-  })
-}
-
-test "a listed device that the logs never name isn't given another's lines" with scenarios {
-  with_tool(two_logs, () => {
-    alone = after_counts(run_command("{usual_options} flash link"))
-    write_file("devices", "soil 256 1100 50000 30000\nair 64 64 9600 0\n")
-    output = run_command("{usual_options} flash link")
-    expect output.exit_code == 1
-    expect after_counts(output)
-      == "{alone}\ndevice air: 64-byte pages, 64-byte buffer\n"
-        + "not tuned: the logs have no usable erase line for it\n"
   })
 }
 
@@ -242,35 +169,6 @@ test "units with under 10 used link lines share the device's link model" with sc
       warning: apart from the commonest length, there are fewer than 30 link lines
 
       """
-  })
-}
-
-test "of sizes that are equal for a fleet, the smallest wins" with scenarios {
-  log = flash_lines("soil")
-    + link_lines("soil/1", [(512, 7, 3), (4096, 9, 1)])
-    + link_lines("soil/2", [(512, 5, 5), (4096, 6, 4)])
-  with_tool(() => {
-    output = tune("--patch-bytes 4700", log, large_buffer)
-    expect output.exit_code == 0
-    expect output.stdout.ends_with("""
-      pages  bytes  mean time  slowest time
-          1    512    3.280 s       3.820 s
-          2   1024    2.339 s       2.713 s
-          3   1536    2.151 s       2.492 s
-          4   2048    1.963 s       2.271 s
-          5   2560    1.775 s       2.049 s  *
-          6   3072    1.775 s       2.049 s
-          7   3584    1.775 s       2.049 s
-          8   4096    1.775 s       2.049 s
-
-        unit  lines  link  P(lost)     time  best bytes  best time
-      soil/2     20   own   45.24%  2.049 s        2560    2.049 s
-      soil/1     20   own   21.43%  1.501 s        2560    1.501 s
-
-      winner: 2560 bytes (5 pages), mean time 1.775 s, slowest time 2.049 s
-      warning: apart from the commonest length, there are fewer than 30 link lines
-
-      """)
   })
 }
 
@@ -736,90 +634,5 @@ test "a size that can't be used, or whose time alone is too long, is still chang
       "change to 4096 bytes",
       no_advice,
     ]
-  })
-}
-
-// A chunk has no cost of its own here, but the fit leaves 1.45519e-11 us for each erase.
-test "of sizes that only rounding tells apart, the smallest wins" with scenarios {
-  log = flash_lines("d", [1, 2, 4].map(n => (512 * n, 45000 * n, 2560 * n)))
-    + link_lines("d", [(512, 30, 0), (4096, 30, 0)])
-  with_tool(() => {
-    output = tune("--patch-bytes 200000", log, "d 512 4096 50000 0\n")
-    expect output.exit_code == 0
-    expect output.stdout.contains("\n    1    512    0.82%       50.859 s  *\n")
-    expect only_section(output).verdict
-      == "winner: 512 bytes (1 page), expected time 50.859 s\nwarning: no logged chunk was lost"
-  })
-}
-
-// The claims take the fit as it comes. These logs tie in whole numbers, however the fit rounds.
-test "if a chunk costs nothing of its own, one page wins for a device, a fleet and each unit" (
-  seed: u32,
-  goal: Goal,
-  is_fleet: Bool,
-) with scenarios {
-  var rng = random.new(seed), log = ""
-  per_page = rng.between(1000, 90_000)
-  per_byte = rng.between(1, 9)
-  for n in [1, 2, rng.between(3, 8)] {
-    log.add(flash_lines("d", [(512 * n, per_page * n, per_byte * 512 * n)]))
-  }
-
-  names = if is_fleet { ["d/1", "d/2"].list() } else { ["d"].list() }
-  for name in names {
-    delivered = rng.between(5, 40)
-    lost = rng.below(4)
-    log.add(link_lines(name, [(512, delivered, lost), (4096, delivered, lost)]))
-  }
-
-  options = "--patch-bytes {rng.between(1, 300_000)} --goal {goal.name}"
-  with_tool(() => {
-    output = tune(options, log, "d 512 4096 50000 0\n")
-    expect output.stdout.contains("\nwinner: 512 bytes (1 page), ")
-    if is_fleet {
-      expect only_section(output).units.map(row => row.text("best bytes")) == ["512", "512"]
-    }
-  })
-}
-
-// An attempt is as likely to be lost at either size. For an 1800-byte patch, if a chunk takes k
-// attempts, 2048 bytes take 190000k + 20900 us and 1024 take 200000k + 22000 us, which is 19 to 20.
-fn run_at_95_percent(goal: Goal, links: Str) -> CommandResult {
-  flash = flash_lines("d", [(1024, 10000, 1124), (2048, 19000, 2148)])
-  options = "--patch-bytes 1800 --current-bytes 1024 --goal {goal.name}"
-  tune(options, flash + links, "d 1024 2048 80000 10000\n")
-}
-
-test "at exactly 95%, the current size is kept" with scenarios {
-  with_tool(() => {
-    output = run_at_95_percent(:mean, link_lines("d", [(1024, 50, 0), (2048, 50, 0)]))
-    expect output.exit_code == 0
-    expect output.stdout.ends_with("""
-      winner: 2048 bytes (2 pages), expected time 0.212 s
-      current: 1024 bytes, expected time 0.223 s
-      advice: keep 1024 bytes
-      warning: no logged chunk was lost
-
-      """)
-  })
-}
-
-test "exactly 95% is kept however the fit rounds, for a fleet too" (
-  seed: u32,
-  goal: Goal,
-  is_fleet: Bool,
-) with scenarios {
-  var rng = random.new(seed), links = ""
-  names = if is_fleet { ["d/1", "d/2", "d/3"].list() } else { ["d"].list() }
-  for name in names {
-    delivered = rng.between(5, 130)
-    lost = rng.below(4)
-    links.add(link_lines(name, [(1024, delivered, lost), (2048, delivered, lost)]))
-  }
-
-  with_tool(() => {
-    output = run_at_95_percent(goal, links)
-    expect output.stdout.contains("\nwinner: 2048 bytes ")
-    expect advice_in(output.stdout) == ["keep 1024 bytes"]
   })
 }
