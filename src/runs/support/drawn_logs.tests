@@ -1,5 +1,6 @@
 // Draws logs at random.
 import random
+import ./sample_logs { flash_lines, link_line }
 
 // The names are alike and the hardware isn't, so that a mix-up shows.
 pub const alike_devices: [Str] = [
@@ -31,3 +32,26 @@ pub const bad_lines: [Str] = [
   "Soil link 1801 lost",
   "soil2 erase 150 4294967295",
 ]
+
+pub data Attempt { unit: Text, bytes: Int, is_lost: Bool }
+
+// Link lines of up to five units, whose links range from clean to dead.
+pub fn any_attempts(edit rng: random.Rng) -> List<Attempt> {
+  var found = List<Attempt>()
+  for unit in ["soil/1", "soil", "soil/10", "soil/2", "soil/é"][..rng.between(1, 5)] {
+    flakiness = [0.0, 0.1, 0.3, 0.9, 4.0][rng.below(5)]
+    shortest = rng.between(1, 4)
+    longest = rng.between(shortest, 4)
+    for _ in 0..[1, 9, 10, 11, 40][rng.below(5)] {
+      bytes = 512 * rng.between(shortest, longest)
+      found.push(Attempt { unit, bytes, is_lost: rng.float() < flakiness * F64(bytes) / 2048.0 })
+    }
+  }
+
+  rng.shuffle(edit found)
+  found
+}
+
+pub fn log_of(tried: [Attempt]) -> Text {
+  flash_lines("soil/bench") + tried.map(one => link_line(one.unit, one.bytes, one.is_lost)).join("")
+}
