@@ -1,8 +1,8 @@
 // A whole run, and the input that stops one. The other tests that run main are in runs/, by
 // subject, and their helpers are in runs/support/.
 import server/scenarios { CommandResult, run_command, write_file }
-import ./runs/support/sample_logs { flash_lines, link_line }
-import ./runs/support/tool { tune, two_logs, usual_options, with_tool }
+import ./runs/support/sample_logs { flash_lines, link_line, link_lines }
+import ./runs/support/tool { small_buffer, tune, two_logs, usual_options, with_tool }
 
 fn refusal(message: Str) -> CommandResult {
   CommandResult { exit_code: 2, stderr: "chunk-tuner: {message}\n" }
@@ -45,6 +45,18 @@ test "input that can't be used stops the run before it prints" with scenarios {
     write_file("devices", "soil 256 255 50000 0\n")
     expect run_command(usual_options)
       == refusal("devices: line 1: the receive buffer can't hold one flash page")
+  })
+}
+
+test "good lines don't make up for a bad device list or a missing log" with scenarios {
+  log = flash_lines("soil") + link_lines("soil", [(512, 9, 1), (2048, 8, 2)])
+  with_tool(() => {
+    expect tune("--patch-bytes 20000", log, small_buffer + "\n# spare\ngate 512 511 50000 120000\n")
+      == refusal("devices: line 4: the receive buffer can't hold one flash page")
+    expect tune("--patch-bytes 20000", flash_lines("soil"), "# name page buffer rate ack\n\n")
+      == refusal("devices: no device is listed")
+    expect tune("--patch-bytes 20000 gone.log", log, small_buffer)
+      == refusal("gone.log: no such file or folder")
   })
 }
 

@@ -173,6 +173,37 @@ test "a device with no other unit than its name, or that can't be tuned, isn't a
   })
 }
 
+test "control characters in a device's and a unit's name aren't printed" with scenarios {
+  name = "so\u{1b}il"
+  log = flash_lines(name, [(512, 22700, 3060), (1024, 85500, 11000)])
+    + link_lines("{name}/\u{1b}1", [(512, 27, 3), (1024, 22, 8)])
+    + link_lines("{name}/2", [(512, 2, 0)])
+  with_tool(() => {
+    output = tune("--patch-bytes 5000", log, "{name} 512 1024 50000 120000\n")
+    expect output.exit_code == 0 and output.stderr == ""
+    expect output.stdout == """
+      log lines: 66 used, 0 rejected (0 negative duration, 0 unknown device, 0 malformed, 0 out of range)
+
+      device so\u{fffd}il: 512-byte pages, 1024-byte buffer
+      fit:   5 steps, loss 2.93129 -> 2.53615
+      erase: 0 us + 38740 us per page
+      write: 0 us + 9.78906 us per byte
+      link:  P(lost) = 1 - exp(-(0 + 0.000269976 per byte))
+
+      pages  bytes  mean time  slowest time
+          1    512    2.730 s       2.734 s
+          2   1024    2.277 s       2.283 s  *
+
+          unit  lines    link  P(lost)     time  best bytes  best time
+      so\u{fffd}il/\u{fffd}1     60     own   24.67%  2.283 s        1024    2.283 s
+       so\u{fffd}il/2      2  shared   24.15%  2.271 s        1024    2.271 s
+
+      winner: 1024 bytes (2 pages), mean time 2.277 s, slowest time 2.283 s
+
+      """
+  })
+}
+
 // A plain version of the rules for a fleet.
 test "a fleet's report agrees with runs on each unit's own lines" (seed: u32, goal: Goal)
     with scenarios {

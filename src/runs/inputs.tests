@@ -2,7 +2,9 @@
 import random
 import server/scenarios { CommandResult, run_command, write_file }
 import ./support/drawn_logs { alike_devices, bad_lines, noisy_lines }
-import ./support/sample_logs { example_log, flash_log, link_log, short_log, short_report }
+import ./support/sample_logs {
+  example_log, flash_lines, flash_log, link_lines, link_log, short_log, short_report,
+}
 import ./support/tool { large_buffer, tune, two_logs, usual_options, with_tool }
 
 // Ends each line with LF, CR LF or CR, and the last perhaps with nothing.
@@ -45,6 +47,36 @@ test "a byte-order mark is dropped only at the start of an input" with scenarios
       == run_command("{usual_options} link flash flash")
     expect run_command("{usual_options} link -", input: marked + marked).stderr
       == "chunk-tuner: -: line 5: first line rejected as: unknown device\n"
+  })
+}
+
+test "several logs, with byte-order marks, tabs and no last endings" with scenarios {
+  north = "  # north field\n\n" + link_lines("soil", [(512, 13, 3)]).trim_end()
+  input = "\u{feff}" + link_lines("soil", [(2048, 18, 14)]).trim_end()
+  with_tool(() => {
+    write_file("devices", "\u{feff}# name page buffer rate ack\nsoil\t512  2048\t50000 120000")
+    write_file("flash", "\u{feff}" + flash_lines("soil").replace(" ", "\t"))
+    write_file("north", north)
+    output = run_command("--devices devices --patch-bytes 20000 flash north - north", input: input)
+    expect output.exit_code == 0 and output.stderr == ""
+    expect output.stdout == """
+      log lines: 68 used, 0 rejected (0 negative duration, 0 unknown device, 0 malformed, 0 out of range)
+
+      device soil: 512-byte pages, 2048-byte buffer
+      fit:   6 steps, loss 2.30434 -> 1.86297
+      erase: 1766.67 us + 20933.3 us per page
+      write: 413.333 us + 5.16927 us per byte
+      link:  P(lost) = 1 - exp(-(0.0924071 + 0.000236654 per byte))
+
+      pages  bytes  P(lost)  expected time
+          1    512   19.23%       10.916 s
+          2   1024   28.45%        8.780 s
+          3   1536   36.61%        8.611 s  *
+          4   2048   43.85%        8.727 s
+
+      winner: 1536 bytes (3 pages), expected time 8.611 s
+
+      """
   })
 }
 

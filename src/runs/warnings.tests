@@ -27,6 +27,32 @@ fn plain_stall_warning(timings: [Timing], name: Str, kind: Str) -> Text? {
   "one {kind} took {try stalls.max()} us, over 10 times the others of its length"
 }
 
+test "a tiny patch is shorter than any logged chunk" with scenarios {
+  log = flash_lines("soil") + link_lines("soil", [(2048, 40, 0)])
+  with_tool(() => {
+    output = tune("--patch-bytes 8", log, small_buffer)
+    expect output.exit_code == 0 and output.stderr == ""
+    expect output.stdout == """
+      log lines: 44 used, 0 rejected (0 negative duration, 0 unknown device, 0 malformed, 0 out of range)
+
+      device soil: 512-byte pages, 2048-byte buffer
+      fit:   1 step, loss 5.72849 -> 5.4006
+      erase: 1766.67 us + 20933.3 us per page
+      write: 413.333 us + 5.16927 us per byte
+      link:  P(lost) = 1 - exp(-(0 + 5.99126e-06 per byte))
+
+      pages  bytes  P(lost)  expected time
+          1    512   <0.01%        0.144 s  *
+
+      winner: 512 bytes (1 page), expected time 0.144 s
+      warning: the link lines have one length, so no fixed part was fitted
+      warning: no logged chunk was lost
+      warning: the winner is shorter than any chunk in the link lines
+
+      """
+  })
+}
+
 test "a stall is used, with a warning" with scenarios {
   with_tool(() => {
     output = tune("--patch-bytes 200000", example_log + "soil erase 512 30000000\n", large_buffer)
@@ -187,6 +213,49 @@ test "a winner above the patch's size is judged by the patch's" with scenarios {
       warning: {luck_warning(10)}
 
       """)
+  })
+}
+
+test "a fleet's warnings are its device's, then its units', and then that of luck" with scenarios {
+  log = flash_lines("soil", [(512, 22000, 3000), (512, 24000, 3200)])
+    + "soil erase 512 900000\nsoil write 2048 11000\nsoil write 2048 120000\n"
+    + link_lines("soil/1", [(1024, 0, 11)])
+    + link_lines("soil/2", [(1024, 9, 1), (2048, 8, 2)])
+  with_tool(() => {
+    output = tune("--patch-bytes 20000 --goal slowest --current-bytes 2048", log, small_buffer)
+    expect output.exit_code == 0 and output.stderr == ""
+    expect output.stdout == """
+      log lines: 38 used, 0 rejected (0 negative duration, 0 unknown device, 0 malformed, 0 out of range)
+
+      device soil: 512-byte pages, 2048-byte buffer
+      fit:   1 step, loss 1.9337 -> 1.55524
+      erase: 0 us + 315333 us per page
+      write: 0 us + 30.4573 us per byte
+      link:  P(lost) = 1 - exp(-(0.603535 + 0 per byte))
+
+      pages  bytes   mean time  slowest time
+          1    512    36.866 s      51.940 s  *
+          2   1024    81.670 s     143.774 s
+          3   1536   295.741 s     572.418 s
+          4   2048  1200.476 s    2382.155 s
+
+        unit  lines  link  P(lost)      time  best bytes  best time
+      soil/1     11   own   79.59%  51.940 s         512   51.940 s
+      soil/2     20   own    6.72%  21.792 s        2048   18.798 s
+
+      winner: 512 bytes (1 page), mean time 36.866 s, slowest time 51.940 s
+      current: 2048 bytes, mean time 1200.476 s, slowest time 2382.155 s
+      advice: change to 512 bytes
+      warning: the erase lines have one length, so no fixed part was fitted
+      warning: the winner is shorter than any chunk in the link lines
+      warning: one erase took 900000 us, over 10 times the others of its length
+      warning: one write took 120000 us, over 10 times the others of its length
+      warning: apart from the commonest length, there are fewer than 30 link lines
+      warning: for 1 of 2 units, every logged chunk was lost
+      warning: for 2 of 2 units, the winner is outside the lengths in the link lines
+      warning: the slowest unit has only 11 link lines, so the winner may follow its luck
+
+      """
   })
 }
 
