@@ -19,12 +19,12 @@ test "exact timings are recovered, even from lengths that are close together" {
   gap = each(1, 100, 100_000)
   times = [4096, 4096 + gap].map(bytes => (bytes, 1, 900 + 7 * bytes))
   line = fit_of(times, [(256, 100, 3), (4096, 100, 30)]).model.write
-  expect is_close(line.fixed, 900.0, 1e-3) and is_close(line.per_unit, 7.0, 1e-3)
+  expect is_close(line.fixed, 900.0, 1e-3) and is_close(line.slope, 7.0, 1e-3)
 }
 
 test "one logged length gives costs in proportion to the length" {
   fitted = fit_of([(4, 2, 800)], [(100, 99, 49)]).model
-  expect fitted.erase.fixed == 0.0 and is_close(fitted.erase.per_unit, 100.0)
+  expect fitted.erase.fixed == 0.0 and is_close(fitted.erase.slope, 100.0)
   expect is_close(fitted.failure_probability(200), 1.0 - 0.505 * 0.505)
 }
 
@@ -36,12 +36,12 @@ test "a link that never failed, or never worked, still has a chance of each" {
 }
 
 test "each step lowers the loss, and a fit that's cut short says so" {
-  goal = Objective(samples_of([(1, 5, 70), (9, 1, 90)], [(64, 900, 1), (4096, 20, 19)]))
-  whole = fit(goal)
+  objective = Objective(samples_of([(1, 5, 70), (9, 1, 90)], [(64, 900, 1), (4096, 20, 19)]))
+  whole = fit(objective)
   expect whole.is_settled and whole.steps > 3
   for steps in 0..whole.steps {
-    expect not fit(goal, steps).is_settled
-    expect fit(goal, steps + 1).last_loss < fit(goal, steps).last_loss
+    expect not fit(objective, steps).is_settled
+    expect fit(objective, steps + 1).last_loss < fit(objective, steps).last_loss
   }
 }
 
@@ -49,7 +49,7 @@ test "each step lowers the loss, and a fit that's cut short says so" {
 
 fn squared_error(rows: [Row], line: Line) -> F64 {
   rows.sum(((length, count, total)) => {
-    F64(count) * (line.fixed + line.per_unit * F64(length) - F64(total) / F64(count)).powi(2)
+    F64(count) * (line.fixed + line.slope * F64(length) - F64(total) / F64(count)).powi(2)
   })
 }
 
@@ -57,7 +57,7 @@ fn link_error(rows: [Row], line: Line) -> F64 {
   attempts = F64(rows.sum(row => row.1))
   rows.sum(((length, count, total)) => {
     lost = (F64(total) * attempts + 0.5 * F64(count)) / (attempts + 1.0)
-    hazard = line.fixed + line.per_unit * F64(length)
+    hazard = line.fixed + line.slope * F64(length)
     (F64(count) - lost) * hazard - lost * (-(-hazard).expm1()).ln()
   })
 }
@@ -74,17 +74,15 @@ fn least(limit: F64, f: fn(F64) -> F64) -> F64 {
 }
 
 fn least_error(limit: F64, error: fn(Line) -> F64) -> F64 {
-  least(limit, fixed => least(limit, per_unit => error(Line { fixed, per_unit })))
+  least(limit, fixed => least(limit, slope => error(Line { fixed, slope })))
 }
 
 fn is_best_fit(times: [Row], transfers: [Row]) -> Bool {
   fitted = fit_of(times, transfers).model
-  slack = 1e-8 * (1.0 + squared_error(times, Line { fixed: 0.0, per_unit: 0.0 }))
+  slack = 1e-8 * (1.0 + squared_error(times, Line { fixed: 0.0, slope: 0.0 }))
   time_limit = least_error(5e9, line => squared_error(times, line)) + slack
   link_limit = least_error(20.0, line => link_error(transfers, line)) + 1e-3
-  [fitted.erase, fitted.write, fitted.hazard].all(
-    line => line.fixed >= 0.0 and line.per_unit >= 0.0
-  )
+  [fitted.erase, fitted.write, fitted.hazard].all(line => line.fixed >= 0.0 and line.slope >= 0.0)
     and squared_error(times, fitted.erase) <= time_limit
     and squared_error(times, fitted.write) <= time_limit
     and link_error(transfers, fitted.hazard) <= link_limit
@@ -139,9 +137,9 @@ fn plain_loss(times: [Row], transfers: [Row], fitted: Model) -> F64 {
 
 test "the loss that each step lowers is the misfit to the logs" (seed: u32) {
   (times, transfers) = lopsided_rows(seed)
-  goal = Objective(samples_of(times, transfers))
-  for steps in 0..=fit(goal).steps {
-    so_far = fit(goal, steps)
+  objective = Objective(samples_of(times, transfers))
+  for steps in 0..=fit(objective).steps {
+    so_far = fit(objective, steps)
     expect is_close(so_far.last_loss, plain_loss(times, transfers, so_far.model))
   }
 }

@@ -2,7 +2,7 @@
 
 import ./line_endings
 
-pub type Positive = Int where it >= 1
+pub type Positive = Int where it >= 1, "must be at least 1"
 pub type Micros = Int where it >= 0
 
 pub data Device {

@@ -2,9 +2,9 @@ import ./helpers { is_close, tallies }
 import ./model { Line }
 
 const pooled = Model {
-  erase: Line { fixed: 500.0, per_unit: 2000.0 },
-  write: Line { fixed: 100.0, per_unit: 4.0 },
-  hazard: Line { fixed: 0.25, per_unit: 0.005 },
+  erase: Line { fixed: 500.0, slope: 2000.0 },
+  write: Line { fixed: 100.0, slope: 4.0 },
+  hazard: Line { fixed: 0.25, slope: 0.005 },
 }
 
 test "a unit needs 10 link lines for a link model of its own" {
@@ -38,7 +38,7 @@ test "units that lose as many chunks, and no more of the long ones, get exactly 
 
 test "the mean of very long times doesn't overflow" {
   device = Device { page_bytes: 1, buffer_bytes: 1, bits_per_second: 8_000_000, ack_micros: 0 }
-  dead = Model { ..pooled, hazard: Line { fixed: 709.0, per_unit: 0.0 } }
+  dead = Model { ..pooled, hazard: Line { fixed: 709.0, slope: 0.0 } }
   found = times(List.filled(9, Unit("soil/1", tallies([(1, 1, 1)]), dead)), device, 1, 1)
   expect found.slowest > 8e307 and found.mean.is_finite() and is_close(found.mean, found.slowest)
 }

@@ -49,7 +49,7 @@ fn fleet_rows(
 
 fn unit_row(unit: Unit, device: Device, patch_bytes: Positive, winner: Positive) -> List<Text> {
   // A row has its own unit's figures, at the fleet's winner and then at its own.
-  spec fastest = search.fastest_chunk(unit.model, device, patch_bytes)
+  spec fastest = search.winner_for_model(unit.model, device, patch_bytes)
   claim result.size == 7
   claim result[0] == printf.replace_control_chars(unit.name)
   claim result[1] == signed_decimal(unit.lines) and result[2] == unit.link.name
@@ -58,7 +58,7 @@ fn unit_row(unit: Unit, device: Device, patch_bytes: Positive, winner: Positive)
   claim result[5] == signed_decimal(fastest)
   claim result[6] == seconds(unit.model.update_micros(device, patch_bytes, fastest))
 
-  best = search.fastest_chunk(unit.model, device, patch_bytes)
+  best = search.winner_for_model(unit.model, device, patch_bytes)
   [
     printf.replace_control_chars(unit.name),
     "{unit.lines}",
@@ -287,7 +287,7 @@ fn fleet_tuning(
 
   // All that follows the fit is for the device's units, and the size that the search found.
   spec all = fleet.units_of(samples, fit.model)
-  spec best = search.best_for_fleet(all, goal, device, patch_bytes)
+  spec best = search.winner_for_fleet(all, goal, device, patch_bytes)
   spec picked = deciding_unit(all, goal, device, patch_bytes, best)
   claim result == concat([
     parameters(fit),
@@ -298,7 +298,7 @@ fn fleet_tuning(
   ])
 
   units = fleet.units_of(samples, fit.model)
-  winner = search.best_for_fleet(units, goal, device, patch_bytes)
+  winner = search.winner_for_fleet(units, goal, device, patch_bytes)
   tables = fleet_tables(units, device, patch_bytes, winner)
   comparison = fleet_current_lines(units, goal, device, patch_bytes, winner, current)
   decider = deciding_unit(units, goal, device, patch_bytes, winner)

@@ -192,7 +192,7 @@ proof fn same_fleet_tuning(
 
   fleet.same_units(a, b, fit.model)
   if fleet.units_of(a, fit.model) returns units
-      and search.best_for_fleet(units, goal, device, patch_bytes) returns winner
+      and search.winner_for_fleet(units, goal, device, patch_bytes) returns winner
       and deciding_unit(units, goal, device, patch_bytes, winner) returns decider {
     same_fleet_warnings(a, b, fit, units, min(winner, patch_bytes), decider)
   }

@@ -15,9 +15,9 @@ import ./report
 // There NAME is a listed device, or DEVICE/UNIT for one unit of a fleet.
 data Options {
   devices: cli.File,           // the device list
-  patch_bytes: ByteCount,      // the size of the update
+  patch_bytes: Positive,       // the size of the update
   goal: Goal = :mean,          // which of a fleet's times to make least
-  current_bytes: ByteCount?,   // the chunk size in use today, for advice on whether to change it
+  current_bytes: Positive?,    // the chunk size in use today, for advice on whether to change it
   logs: List<cli.FileOrDash>,  // the logs, or standard input if there are none
 }
 
@@ -29,7 +29,6 @@ Options is cli.Cli {
   logs as "LOG"
 }
 
-type ByteCount = Int where it >= 1, "must be at least 1"
 type BadInput { message: LogLine }
 
 fn read_devices(file: cli.File) -> Map<Text, Device> {

@@ -37,7 +37,8 @@ test "a whole run" with scenarios {
 test "input that can't be used stops the run before it prints" with scenarios {
   with_tool(two_logs, () => {
     expect run_command("--devices devices flash").exit_code == 2
-    expect run_command("--devices devices --patch-bytes 0 flash").exit_code == 2
+    expect run_command("--devices devices --patch-bytes 0 flash")
+      == refusal("--patch-bytes: must be at least 1 (see --help)")
     expect run_command("{usual_options} flash gone") == refusal("gone: no such file or folder")
     expect run_command("--devices gone --patch-bytes 1") == refusal("gone: no such file or folder")
     write_file("devices", "# nothing\n")

@@ -15,10 +15,10 @@ pub fn is_clearly_longer(micros: ExpectedMicros, other: ExpectedMicros) -> Bool 
   micros > other and micros - other > tie_share * other
 }
 
-// A fixed amount for each chunk, and an amount for each page or byte in it.
-pub data Line { fixed: F64, per_unit: F64 }
+// A fixed amount for each chunk, and a slope, which is the amount for each page or byte in it.
+pub data Line { fixed: F64, slope: F64 }
 
-pub fn Line.at(self, length: Positive) -> F64 { @fixed + @per_unit * F64(length) }
+pub fn Line.at(self, length: Positive) -> F64 { @fixed + @slope * F64(length) }
 
 pub data Model {
   erase: Line,   // Microseconds, by pages.
@@ -30,7 +30,7 @@ pub Line is vector
 pub Model is vector
 
 fn Line.is_sound(self) -> Bool {
-  0.0 <= @fixed <= F64.max_value() and 0.0 <= @per_unit <= F64.max_value()
+  0.0 <= @fixed <= F64.max_value() and 0.0 <= @slope <= F64.max_value()
 }
 
 // Whether a device could behave like this: every parameter is finite and not negative, and the link
@@ -39,7 +39,7 @@ pub fn Model.is_sound(self) -> Bool {
   @erase.is_sound()
     and @write.is_sound()
     and @hazard.is_sound()
-    and (@hazard.fixed > 0.0 or @hazard.per_unit > 0.0)
+    and (@hazard.fixed > 0.0 or @hazard.slope > 0.0)
 }
 
 fn Model.hazard_at(self, bytes: Positive) -> F64 {
@@ -48,8 +48,8 @@ fn Model.hazard_at(self, bytes: Positive) -> F64 {
   // A chunk of any length may be lost, even one whose length isn't in the logs.
   claim result > 0.0
 
-  prove @hazard.per_unit * F64(bytes) >= 0.0
-  prove if @hazard.per_unit > 0.0 { @hazard.per_unit * F64(bytes) > 0.0 }
+  prove @hazard.slope * F64(bytes) >= 0.0
+  prove if @hazard.slope > 0.0 { @hazard.slope * F64(bytes) > 0.0 }
   @hazard.at(bytes)
 }
 
@@ -76,7 +76,7 @@ fn radio_micros(device: Device, bytes: Int, chunks: Int) -> F64 {
 
 // The time spent resending a chunk because of its length, if the hazard had no fixed part.
 fn Model.length_penalty(self, device: Device, bytes: Int) -> F64 {
-  (@hazard.per_unit * F64(bytes)).expm1() * radio_micros(device, bytes, 1)
+  (@hazard.slope * F64(bytes)).expm1() * radio_micros(device, bytes, 1)
 }
 
 // The expected time to send a whole patch. Its last chunk holds only what's left. A chunk is sent
@@ -100,8 +100,8 @@ pub fn Model.update_micros(
 
   penalty = F64(full_chunks) * @length_penalty(device, longest) + @length_penalty(device, rest)
   sending = @hazard.fixed.exp() * (radio_micros(device, patch_bytes, chunks) + penalty)
-  erasing = F64(chunks) * @erase.fixed + F64(pages) * @erase.per_unit
-  writing = F64(chunks) * @write.fixed + F64(patch_bytes) * @write.per_unit
+  erasing = F64(chunks) * @erase.fixed + F64(pages) * @erase.slope
+  writing = F64(chunks) * @write.fixed + F64(patch_bytes) * @write.slope
   sending + erasing + writing
 }
 

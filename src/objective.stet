@@ -43,18 +43,18 @@ fn Series.only_length(self) -> F64? {
 }
 
 fn Series.line_at(self, average: F64) -> Line {
-  if @only_length() is some(length) { return Line { fixed: 0.0, per_unit: average / length } }
-  Line { fixed: average, per_unit: 0.0 }
+  if @only_length() is some(length) { return Line { fixed: 0.0, slope: average / length } }
+  Line { fixed: average, slope: 0.0 }
 }
 
 // Errors are measured against the mean duration, or one microsecond if that's less, as it may be 0.
 fn Series.time_weight(self, point: Point) -> F64 { point.share / max(@mean, 1.0).powi(2) }
 
 // Half the mean squared error, less the part that no parameter changes.
-fn Series.time_loss<T: Elementary>(self, fixed: T, per_unit: T) -> T {
+fn Series.time_loss<T: Elementary>(self, fixed: T, slope: T) -> T {
   var loss = fixed * 0.0
   for point in @points {
-    error = fixed + per_unit * point.length - point.mean
+    error = fixed + slope * point.length - point.mean
     loss += error * error * (@time_weight(point) / 2.0)
   }
 
@@ -66,10 +66,10 @@ fn Series.time_loss<T: Elementary>(self, fixed: T, per_unit: T) -> T {
 fn Series.smoothed(self, lost: F64) -> F64 { (lost * @count + 0.5) / (@count + 1.0) }
 
 // The negative log-likelihood of the outcomes, for each chunk that was lost.
-fn Series.link_loss<T: Elementary>(self, fixed: T, per_unit: T) -> T {
+fn Series.link_loss<T: Elementary>(self, fixed: T, slope: T) -> T {
   var loss = fixed * 0.0
   for point in @points {
-    hazard = fixed + per_unit * point.length
+    hazard = fixed + slope * point.length
     failure = -(-hazard).expm1()
     lost = @smoothed(point.mean)
     loss += (hazard * (1.0 - lost) - failure.ln() * lost) * point.share
@@ -80,7 +80,7 @@ fn Series.link_loss<T: Elementary>(self, fixed: T, per_unit: T) -> T {
 
 // The second derivative of link_loss in one point's hazard.
 fn Series.link_curvature(self, point: Point, line: Line) -> F64 {
-  hazard = line.fixed + line.per_unit * point.length
+  hazard = line.fixed + line.slope * point.length
   lost = point.share * @smoothed(point.mean) / @smoothed(@mean)
   lost / (2.0 * (hazard / 2.0).sinh()).powi(2)
 }
@@ -102,19 +102,19 @@ fn Series.curvature(self, of_point: fn(Point) -> F64) -> Curvature {
 // fit if the long chunks were all lost, since the loss is then a very narrow valley.
 fn Series.target(self, line: Line, gradient: Line, curvature_of: fn(Point) -> F64) -> Line {
   Curvature { weight, center, spread } = @curvature(curvature_of)
-  level = line.fixed + line.per_unit * center - gradient.fixed / weight
-  turning = gradient.per_unit - gradient.fixed * center
+  level = line.fixed + line.slope * center - gradient.fixed / weight
+  turning = gradient.slope - gradient.fixed * center
 
   // This is the best line through the origin, for when the best of all would pass below it.
-  slope = (weight * center * level + spread * line.per_unit - turning)
-    / (weight * center * center + spread)
-  proportional = Line { fixed: 0.0, per_unit: max(slope, 0.0) }
+  origin_slope =
+    (weight * center * level + spread * line.slope - turning) / (weight * center * center + spread)
+  proportional = Line { fixed: 0.0, slope: max(origin_slope, 0.0) }
   if @only_length() is not none { return proportional }
 
-  per_unit = line.per_unit - turning / spread
-  if not (per_unit > 0.0) { return Line { fixed: max(level, 0.0), per_unit: 0.0 } }
-  fixed = level - per_unit * center
-  if fixed >= 0.0 { Line { fixed, per_unit } } else { proportional }
+  slope = line.slope - turning / spread
+  if not (slope > 0.0) { return Line { fixed: max(level, 0.0), slope: 0.0 } }
+  fixed = level - slope * center
+  if fixed >= 0.0 { Line { fixed, slope } } else { proportional }
 }
 
 pub type Objective { erases: Series, writes: Series, transfers: Series }
@@ -149,14 +149,14 @@ pub fn Objective.start(self) -> Model {
 
 fn to_array(fitted: Model) -> [F64; 6] {
   Model { erase, write, hazard } = fitted
-  [erase.fixed, erase.per_unit, write.fixed, write.per_unit, hazard.fixed, hazard.per_unit]
+  [erase.fixed, erase.slope, write.fixed, write.slope, hazard.fixed, hazard.slope]
 }
 
 fn from_array(values: [F64; 6]) -> Model {
   Model {
-    erase: Line { fixed: values[0], per_unit: values[1] },
-    write: Line { fixed: values[2], per_unit: values[3] },
-    hazard: Line { fixed: values[4], per_unit: values[5] },
+    erase: Line { fixed: values[0], slope: values[1] },
+    write: Line { fixed: values[2], slope: values[3] },
+    hazard: Line { fixed: values[4], slope: values[5] },
   }
 }
 

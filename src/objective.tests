@@ -27,7 +27,7 @@ test "the link's curvature matches its gradient's change" {
   change = (objective.gradient(fitted + nudge) - objective.gradient(fitted - nudge)).hazard / 2e-6
   curvature = link.curvature(point => link.link_curvature(point, fitted.hazard))
   expect is_close(curvature.weight, change.fixed)
-  expect is_close(curvature.weight * curvature.center, change.per_unit)
+  expect is_close(curvature.weight * curvature.center, change.slope)
 }
 
 test "descent starts from the logs' averages" {
@@ -49,14 +49,14 @@ fn is_erase_target(one: Int, three: Int, expected: Line) -> Bool {
   erases = tallies([(1, 1, one), (3, 1, three)])
   objective = Objective(Samples { ..samples(), erases }) catch _ { return false }
   error = objective.target(objective.start()).erase - expected
-  error.fixed.abs() < 1e-9 and error.per_unit.abs() < 1e-9
+  error.fixed.abs() < 1e-9 and error.slope.abs() < 1e-9
 }
 
 test "a step leads to the best line that has no negative part" {
-  expect is_erase_target(15, 25, Line { fixed: 10.0, per_unit: 5.0 })
-  expect is_erase_target(25, 15, Line { fixed: 20.0, per_unit: 0.0 })
-  expect is_erase_target(0, 30, Line { fixed: 0.0, per_unit: 9.0 })
-  expect is_erase_target(0, 0, Line { fixed: 0.0, per_unit: 0.0 })
+  expect is_erase_target(15, 25, Line { fixed: 10.0, slope: 5.0 })
+  expect is_erase_target(25, 15, Line { fixed: 20.0, slope: 0.0 })
+  expect is_erase_target(0, 30, Line { fixed: 0.0, slope: 9.0 })
+  expect is_erase_target(0, 0, Line { fixed: 0.0, slope: 0.0 })
 }
 
 test "every kind of line is needed" {

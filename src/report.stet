@@ -35,8 +35,8 @@ fn seconds(micros: ExpectedMicros) -> Text {
   if micros.is_finite() { "{number(micros / 1e6)} s" } else { "over 1e+302 s" }
 }
 
-fn cost(line: Line, unit: Str) -> Text {
-  "{number(line.fixed)} us + {number(line.per_unit)} us per {unit}"
+fn cost(line: Line, measure: Str) -> Text {
+  "{number(line.fixed)} us + {number(line.slope)} us per {measure}"
 }
 
 fn parameters(fit: Fit) -> Text {
@@ -45,7 +45,7 @@ fn parameters(fit: Fit) -> Text {
     fit:   {fit.steps.with_noun("step", "steps")}, loss {number(fit.first_loss)} -> {number(fit.last_loss)}
     erase: {cost(erase, "page")}
     write: {cost(write, "byte")}
-    link:  P(lost) = 1 - exp(-({number(hazard.fixed)} + {number(hazard.per_unit)} per byte))
+    link:  P(lost) = 1 - exp(-({number(hazard.fixed)} + {number(hazard.slope)} per byte))
 
     """
 }
@@ -101,7 +101,10 @@ fn candidate_rows(
   rows
 }
 
-fn aligned(rows: [List<Text>]) -> Text { unicode.format_table(rows, [:right; 7]) }
+// Aligns each column that has a heading to the right. A star has none, and needs no aligning.
+fn aligned(rows: [List<Text>]) -> Text {
+  unicode.format_table(rows, List.filled(rows[0].size, unicode.Align.right))
+}
 
 fn winner_line(fitted: Model, device: Device, patch_bytes: Positive, winner: Positive) -> Text {
   proved require fitted.is_sound() and winner % device.page_bytes == 0
@@ -300,7 +303,7 @@ fn tuning(
   proved require fit.model.is_sound()
 
   // The starred row and the winner's line both have the size that the search found.
-  spec fastest = search.fastest_chunk(fit.model, device, patch_bytes)
+  spec fastest = search.winner_for_model(fit.model, device, patch_bytes)
   claim result == concat([
     parameters(fit),
     "\n",
@@ -311,7 +314,7 @@ fn tuning(
     warning_lines(warnings(samples, fit, min(fastest, patch_bytes))),
   ])
 
-  winner = search.fastest_chunk(fit.model, device, patch_bytes)
+  winner = search.winner_for_model(fit.model, device, patch_bytes)
   candidates = aligned(candidate_rows(fit.model, device, patch_bytes, winner))
   verdict = winner_line(fit.model, device, patch_bytes, winner)
   comparison = current_lines(fit.model, device, patch_bytes, winner, current)

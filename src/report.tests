@@ -3,9 +3,9 @@ import ./runs/support/printed { Section }
 
 const fit = Fit {
   model: Model {
-    erase: Line { fixed: 500.0, per_unit: 2000.0 },
-    write: Line { fixed: 100.0, per_unit: 4.0 },
-    hazard: Line { fixed: 0.0, per_unit: 0.005 },
+    erase: Line { fixed: 500.0, slope: 2000.0 },
+    write: Line { fixed: 100.0, slope: 4.0 },
+    hazard: Line { fixed: 0.0, slope: 0.005 },
   },
   steps: 4,
   first_loss: 2.5,
@@ -54,8 +54,8 @@ test "the one starred row is the fastest, and the winner's line repeats it" (
     ack_micros: 1000 * Int(ack_millis),
   }
 
-  hazard = Line { fixed: 0.1, per_unit: F64(flakiness) / 10_000.0 }
-  values = [500.0, 2000.0, 100.0, 4.0, hazard.fixed, hazard.per_unit]
+  hazard = Line { fixed: 0.1, slope: F64(flakiness) / 10_000.0 }
+  values = [500.0, 2000.0, 100.0, 4.0, hazard.fixed, hazard.slope]
   fitted = Fit { ..fit, model: Model { ..fit.model, hazard } }
   text = tuning(samples_with([(100, 9, 1)]), fitted, device, patch_bytes, none)
   section = Section(text)
@@ -64,7 +64,7 @@ test "the one starred row is the fastest, and the winner's line repeats it" (
   times = sizes.map(bytes => plain_seconds(values, device, patch_bytes, bytes))
   expect section.candidates.size == sizes.count(bytes => bytes - page_bytes < patch_bytes)
   for i, row in section.candidates {
-    lost = 1.0 - (-0.1 - hazard.per_unit * F64(min(sizes[i], patch_bytes))).exp()
+    lost = 1.0 - (-0.1 - hazard.slope * F64(min(sizes[i], patch_bytes))).exp()
     expect row.text("pages") == "{i + 1}" and row.text("bytes") == "{sizes[i]}"
     expect row.text("P(lost)").trim_suffix("%").to_float() is some(shown)
       and (shown - 100.0 * lost).abs() < 0.0051

@@ -71,7 +71,7 @@ inline fn fastest_candidate(
 }
 
 // The winner for one device, or for one unit by itself.
-pub fn fastest_chunk(fitted: Model, device: Device, patch_bytes: Positive) -> Positive {
+pub fn winner_for_model(fitted: Model, device: Device, patch_bytes: Positive) -> Positive {
   proved require fitted.is_sound()
 
   // The chunk is a whole number of pages, at least one, and fits the receive buffer.
@@ -129,7 +129,7 @@ pub fn fastest_chunk(fitted: Model, device: Device, patch_bytes: Positive) -> Po
 }
 
 // The winner for a whole fleet.
-pub fn best_for_fleet(
+pub fn winner_for_fleet(
   units: [Unit],
   goal: Goal,
   device: Device,

@@ -8,32 +8,32 @@ fn device_with(page_bytes: Positive, buffer_bytes: Positive) -> Device {
 
 fn model_with(hazard_per_byte: F64) -> Model {
   Model {
-    erase: Line { fixed: 0.0, per_unit: 20.0 },
-    write: Line { fixed: 0.0, per_unit: 1.0 },
-    hazard: Line { fixed: 0.0, per_unit: hazard_per_byte },
+    erase: Line { fixed: 0.0, slope: 20.0 },
+    write: Line { fixed: 0.0, slope: 1.0 },
+    hazard: Line { fixed: 0.0, slope: hazard_per_byte },
   }
 }
 
 test "a clean link gets the most pages that fit, and a hopeless one gets one page" {
   device = device_with(100, 4099)
-  expect fastest_chunk(model_with(1e-12), device, 1_000_000) == 4000
-  expect fastest_chunk(model_with(each(0.1, 1.0, 1000.0)), device, 1_000_000) == 100
+  expect winner_for_model(model_with(1e-12), device, 1_000_000) == 4000
+  expect winner_for_model(model_with(each(0.1, 1.0, 1000.0)), device, 1_000_000) == 100
 }
 
 // (1 + 1000 / n) * exp(n / 2000) is least where n * (n + 1000) = 1000 * 2000.
 test "a flaky link gets the size that calculus gives" {
-  expect fastest_chunk(model_with(0.0005), device_with(100, 4099), 1_000_000) == 1000
+  expect winner_for_model(model_with(0.0005), device_with(100, 4099), 1_000_000) == 1000
 }
 
 test "a small patch goes in the smallest chunk that holds it, however large the buffer is" {
   device = device_with(100, Int.max_value())
-  expect fastest_chunk(model_with(1e-12), device, 1) == 100
-  expect fastest_chunk(model_with(1e-12), device, 250) == 300
+  expect winner_for_model(model_with(1e-12), device, 1) == 100
+  expect winner_for_model(model_with(1e-12), device, 250) == 300
 }
 
 test "the largest sizes don't overflow" {
   most = Int.max_value()
-  expect fastest_chunk(model_with(1e-30), device_with(most, most), most) == most
+  expect winner_for_model(model_with(1e-30), device_with(most, most), most) == most
 }
 
 // The winner's pages, if each size from one page up takes these times.
@@ -70,7 +70,7 @@ test "the winner is the first that ties with the fastest, among all the sizes th
     allowed.map(n => fitted.update_micros(device, patch_bytes, n)).min() else panic("a page fits")
   expect allowed.first_where(
     n => fitted.update_micros(device, patch_bytes, n) <= least * (1.0 + 1e-9)
-  ) == fastest_chunk(fitted, device, patch_bytes)
+  ) == winner_for_model(fitted, device, patch_bytes)
 }
 
 // The claims and the test above compare rounded times, as the search does, so they can't see
@@ -87,9 +87,9 @@ fn any_update(edit rng: random.Rng) -> Update {
   page_bytes = rng.between(1, 1024)
   Update {
     fitted: Model {
-      erase: Line { fixed: any_cost(edit rng, 5000.0), per_unit: any_cost(edit rng, 50_000.0) },
-      write: Line { fixed: any_cost(edit rng, 500.0), per_unit: any_cost(edit rng, 10.0) },
-      hazard: Line { fixed: 0.001 + any_cost(edit rng, 2.0), per_unit: 0.0 },
+      erase: Line { fixed: any_cost(edit rng, 5000.0), slope: any_cost(edit rng, 50_000.0) },
+      write: Line { fixed: any_cost(edit rng, 500.0), slope: any_cost(edit rng, 10.0) },
+      hazard: Line { fixed: 0.001 + any_cost(edit rng, 2.0), slope: 0.0 },
     },
     device: Device {
       page_bytes,
@@ -115,7 +115,7 @@ test "if length doesn't affect losses, only the number of chunks decides" (seed:
   sizes = List.filled_by(device.buffer_bytes / device.page_bytes, i => (i + 1) * device.page_bytes)
   largest = sizes[sizes.size - 1]
   tie = 1e-9 * fitted.update_micros(device, patch_bytes, largest)
-  expect fastest_chunk(fitted, device, patch_bytes) == sizes.first_where(bytes => {
+  expect winner_for_model(fitted, device, patch_bytes) == sizes.first_where(bytes => {
     F64(patch_bytes.ceil_div(bytes) - patch_bytes.ceil_div(largest)) * per_chunk <= tie
   })
 }
@@ -124,8 +124,8 @@ test "if length doesn't affect losses, only the number of chunks decides" (seed:
 test "on any link, a larger size only wins if it saves a chunk" (seed: u32) {
   var rng = random.new(seed)
   var update = any_update(edit rng)
-  update.fitted.hazard.per_unit = (10.0).pow(-25.0 * rng.float())
-  winner = fastest_chunk(update.fitted, update.device, update.patch_bytes)
+  update.fitted.hazard.slope = (10.0).pow(-25.0 * rng.float())
+  winner = winner_for_model(update.fitted, update.device, update.patch_bytes)
   expect winner == smallest_like(winner, update.device, update.patch_bytes)
 }
 
@@ -138,24 +138,24 @@ test "one poor link decides the slowest time, and has one share in the mean" {
   device = device_with(100, 4099)
   poor = unit_with(model_with(0.0005), each(1, 9))
   units = List.filled(999, unit_with(model_with(1e-12))) + [poor]
-  expect best_for_fleet(units, :slowest, device, 1_000_000) == 1000
-  expect best_for_fleet(units, :mean, device, 1_000_000) == 4000
-  expect best_for_fleet([poor], each(Goal.all), device, 1_000_000) == 1000
+  expect winner_for_fleet(units, :slowest, device, 1_000_000) == 1000
+  expect winner_for_fleet(units, :mean, device, 1_000_000) == 4000
+  expect winner_for_fleet([poor], each(Goal.all), device, 1_000_000) == 1000
 }
 
 test "a unit that can't be updated at any size gets the fleet one page" {
   units = [unit_with(model_with(1e-12)), unit_with(model_with(1000.0))]
-  expect best_for_fleet(units, each(Goal.all), device_with(100, 4099), 1_000_000) == 100
+  expect winner_for_fleet(units, each(Goal.all), device_with(100, 4099), 1_000_000) == 100
 }
 
 test "for a fleet too, a larger size only wins if it saves a chunk" (seed: u32, goal: Goal) {
   var rng = random.new(seed), units = List<Unit>()
   Update { fitted, device, patch_bytes } = any_update(edit rng)
   for _ in 0..rng.between(1, 9) {
-    per_unit = any_cost(edit rng, (10.0).pow(-25.0 * rng.float()))
-    units.push(unit_with(Model { ..fitted, hazard: Line { fixed: 0.001 + rng.float(), per_unit } }))
+    slope = any_cost(edit rng, (10.0).pow(-25.0 * rng.float()))
+    units.push(unit_with(Model { ..fitted, hazard: Line { fixed: 0.001 + rng.float(), slope } }))
   }
 
-  winner = best_for_fleet(units, goal, device, patch_bytes)
+  winner = winner_for_fleet(units, goal, device, patch_bytes)
   expect winner == smallest_like(winner, device, patch_bytes)
 }
