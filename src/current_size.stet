@@ -5,15 +5,16 @@ part of report
 // If the current size has a row, its line shows that row's time.
 pub proof fn current_line_repeats_its_row(
   fitted: Model,
-  device: Device,
-  patch_bytes: Positive,
+  update: Update,
   winner: Positive,
   pages: Positive,
   current: Positive,
 ) {
-  require fitted.is_sound(), advice.can_use(device, winner), current == pages * device.page_bytes
-  claim if candidate_row(fitted, device, patch_bytes, pages, winner) returns row
-      and current_lines(fitted, device, patch_bytes, winner, current) returns lines {
+  require fitted.is_sound(),
+    advice.can_use(update.device, winner),
+    current == pages * update.device.page_bytes
+  claim if candidate_row(fitted, update, pages, winner) returns row
+      and current_lines(fitted, update, winner, current) returns lines {
     start = "current: ".bytes + row[1] + " bytes, expected time " + row[3] + "\n"
     lines.bytes[..start.size] == start
   }
@@ -23,15 +24,14 @@ pub proof fn current_line_repeats_its_row(
 pub proof fn fleet_current_line_repeats_its_row(
   units: [Unit],
   goal: Goal,
-  device: Device,
-  patch_bytes: Positive,
+  update: Update,
   winner: Positive,
   pages: Positive,
   current: Positive,
 ) {
-  require advice.can_use(device, winner), current == pages * device.page_bytes
-  claim if fleet_row(units, device, patch_bytes, pages, winner) returns row
-      and fleet_current_lines(units, goal, device, patch_bytes, winner, current) returns lines {
+  require advice.can_use(update.device, winner), current == pages * update.device.page_bytes
+  claim if fleet_row(units, update, pages, winner) returns row
+      and fleet_current_lines(units, goal, update, winner, current) returns lines {
     start =
       "current: ".bytes + row[1] + " bytes, mean time " + row[2] + ", slowest time " + row[3] + "\n"
     lines.bytes[..start.size] == start

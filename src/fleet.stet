@@ -1,9 +1,9 @@
 // A device's units, each with the model that predicts its updates.
 
 import ./descent { Fit }
-import ./devices { Device, Positive }
+import ./devices { Positive }
 import ./logs { Samples, Tally }
-import ./model { ExpectedMicros, Model }
+import ./model { ExpectedMicros, Model, Update }
 import ./objective { Objective }
 
 const min_own_lines = 10
@@ -135,59 +135,44 @@ pub fn Times.of_goal(self, goal: Goal) -> ExpectedMicros {
 }
 
 // Each unit's expected update time at one chunk size.
-fn unit_times(
-  units: [Unit],
-  device: Device,
-  patch_bytes: Positive,
-  chunk_bytes: Positive,
-) -> List<ExpectedMicros> {
+fn unit_times(units: [Unit], update: Update, chunk_bytes: Positive) -> List<ExpectedMicros> {
   // Every unit counts once, however many lines it has.
   claim result.size == units.size
   claim every at, unit in units {
-    identical(result[at], unit.model.update_micros(device, patch_bytes, chunk_bytes))
+    identical(result[at], unit.model.update_micros(update, chunk_bytes))
   }
 
   var found = List<ExpectedMicros>()
-  for unit in units {
-    found.push(unit.model.update_micros(device, patch_bytes, chunk_bytes))
-  }
+  for unit in units { found.push(unit.model.update_micros(update, chunk_bytes)) }
 
   found
 }
 
-pub fn times(units: [Unit], device: Device, patch_bytes: Positive, chunk_bytes: Positive) -> Times {
-  claim identical(result, Times(unit_times(units, device, patch_bytes, chunk_bytes)))
+pub fn times(units: [Unit], update: Update, chunk_bytes: Positive) -> Times {
+  claim identical(result, Times(unit_times(units, update, chunk_bytes)))
 
   // No unit is slower than the slowest time, and one is that slow.
   claim every unit in units {
-    unit.model.update_micros(device, patch_bytes, chunk_bytes) <= result.slowest
+    unit.model.update_micros(update, chunk_bytes) <= result.slowest
   }
 
   claim any unit in units {
-    identical(unit.model.update_micros(device, patch_bytes, chunk_bytes), result.slowest)
+    identical(unit.model.update_micros(update, chunk_bytes), result.slowest)
   }
 
-  Times(unit_times(units, device, patch_bytes, chunk_bytes))
+  Times(unit_times(units, update, chunk_bytes))
 }
 
 // Every size that holds the whole patch takes a fleet the same times.
-pub proof fn one_chunk(
-  units: [Unit],
-  device: Device,
-  patch_bytes: Positive,
-  a: Positive,
-  b: Positive,
-) {
-  require a >= patch_bytes, b >= patch_bytes
-  claim if times(units, device, patch_bytes, a) returns x
-      and times(units, device, patch_bytes, b) returns y {
+pub proof fn one_chunk(units: [Unit], update: Update, a: Positive, b: Positive) {
+  require a >= update.patch_bytes, b >= update.patch_bytes
+  claim if times(units, update, a) returns x and times(units, update, b) returns y {
     identical(x, y)
   }
 
-  if unit_times(units, device, patch_bytes, a) returns x
-      and unit_times(units, device, patch_bytes, b) returns y {
+  if unit_times(units, update, a) returns x and unit_times(units, update, b) returns y {
     prove every at in 0..units.size { identical(x[at], y[at]) } by {
-      model.one_chunk(units[at].model, device, patch_bytes, a, b)
+      model.one_chunk(units[at].model, update, a, b)
     }
   }
 }

@@ -1,3 +1,4 @@
+import ./devices { Device }
 import ./helpers { is_close, tallies }
 import ./model { Line }
 
@@ -39,13 +40,15 @@ test "units that lose as many chunks, and no more of the long ones, get exactly 
 test "the mean of very long times doesn't overflow" {
   device = Device { page_bytes: 1, buffer_bytes: 1, bits_per_second: 8_000_000, ack_micros: 0 }
   dead = Model { ..pooled, hazard: Line { fixed: 709.0, slope: 0.0 } }
-  found = times(List.filled(9, Unit("soil/1", tallies([(1, 1, 1)]), dead)), device, 1, 1)
+  units = List.filled(9, Unit("soil/1", tallies([(1, 1, 1)]), dead))
+  found = times(units, Update { device, patch_bytes: 1 }, 1)
   expect found.slowest > 8e307 and found.mean.is_finite() and is_close(found.mean, found.slowest)
 }
 
 test "the mean of equal times is exactly that time" {
   device = Device { page_bytes: 100, buffer_bytes: 100, bits_per_second: 9600, ack_micros: 7 }
   units = List.filled(each(1..30), Unit("soil/1", tallies([(1, 1, 1)]), pooled))
-  micros = pooled.update_micros(device, 1234, 100)
-  expect times(units, device, 1234, 100) == Times { mean: micros, slowest: micros }
+  update = Update { device, patch_bytes: 1234 }
+  micros = pooled.update_micros(update, 100)
+  expect times(units, update, 100) == Times { mean: micros, slowest: micros }
 }

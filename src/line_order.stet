@@ -137,17 +137,9 @@ proof fn same_warnings(a: Samples, b: Samples, fit: Fit, sent_bytes: Positive) {
   prove identical(Coverage(a, sent_bytes), Coverage(b, sent_bytes))
 }
 
-proof fn same_tuning(
-  a: Samples,
-  b: Samples,
-  fit: Fit,
-  device: Device,
-  patch_bytes: Positive,
-  current: Positive?,
-) {
+proof fn same_tuning(a: Samples, b: Samples, fit: Fit, update: Update, current: Positive?) {
   require a == b, fit.model.is_sound()
-  claim if tuning(a, fit, device, patch_bytes, current) returns x
-      and tuning(b, fit, device, patch_bytes, current) returns y {
+  claim if tuning(a, fit, update, current) returns x and tuning(b, fit, update, current) returns y {
     x == y
   }
 
@@ -179,22 +171,21 @@ proof fn same_fleet_tuning(
   a: Samples,
   b: Samples,
   fit: Fit,
-  device: Device,
-  patch_bytes: Positive,
+  update: Update,
   goal: Goal,
   current: Positive?,
 ) {
   require a == b, fit.model.is_sound()
-  claim if fleet_tuning(a, fit, device, patch_bytes, goal, current) returns x
-      and fleet_tuning(b, fit, device, patch_bytes, goal, current) returns y {
+  claim if fleet_tuning(a, fit, update, goal, current) returns x
+      and fleet_tuning(b, fit, update, goal, current) returns y {
     x == y
   }
 
   fleet.same_units(a, b, fit.model)
   if fleet.units_of(a, fit.model) returns units
-      and search.winner_for_fleet(units, goal, device, patch_bytes) returns winner
-      and deciding_unit(units, goal, device, patch_bytes, winner) returns decider {
-    same_fleet_warnings(a, b, fit, units, min(winner, patch_bytes), decider)
+      and search.winner_for_fleet(units, goal, update) returns winner
+      and deciding_unit(units, goal, update, winner) returns decider {
+    same_fleet_warnings(a, b, fit, units, min(winner, update.patch_bytes), decider)
   }
 }
 
@@ -218,8 +209,8 @@ proof fn same_outcome(
   own_b = b.samples.get(name) else Samples {}
   objective.same_objective(own_a, own_b)
   if Objective(own_a) returns whole and descent.fit(whole) returns fit {
-    same_tuning(own_a, own_b, fit, device, patch_bytes, current)
-    same_fleet_tuning(own_a, own_b, fit, device, patch_bytes, goal, current)
+    same_tuning(own_a, own_b, fit, Update { device, patch_bytes }, current)
+    same_fleet_tuning(own_a, own_b, fit, Update { device, patch_bytes }, goal, current)
   }
 }
 

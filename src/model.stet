@@ -7,6 +7,14 @@ pub type Probability = F64 where 0.0 < it < 1.0
 // A time in microseconds. It's infinite if it's too long for a float, and is never NaN.
 pub type ExpectedMicros = F64 where it >= 0.0
 
+// A patch, and the kind of device that it's sent to.
+pub data Update { device: Device, patch_bytes: Positive }
+
+// No chunk holds more than the whole patch.
+pub fn Update.longest_chunk(self, chunk_bytes: Positive) -> Positive {
+  min(chunk_bytes, @patch_bytes)
+}
+
 // Rounding can part times that should be equal, so those within this share of each other are a tie.
 const tie_share = 1e-9
 
@@ -84,15 +92,11 @@ fn Model.length_penalty(self, device: Device, bytes: Int) -> F64 {
 //
 // All but the length penalty is worked out from the patch's totals. Adding it up by chunks would
 // round differently for each size, and that would decide between sizes that are equally fast.
-pub fn Model.update_micros(
-  self,
-  device: Device,
-  patch_bytes: Positive,
-  chunk_bytes: Positive,
-) -> ExpectedMicros {
+pub fn Model.update_micros(self, update: Update, chunk_bytes: Positive) -> ExpectedMicros {
   proved require @is_sound()
 
-  longest = min(chunk_bytes, patch_bytes)
+  Update { device, patch_bytes } = update
+  longest = update.longest_chunk(chunk_bytes)
   full_chunks = patch_bytes / longest
   rest = patch_bytes % longest
   chunks = patch_bytes.ceil_div(longest)
@@ -106,16 +110,7 @@ pub fn Model.update_micros(
 }
 
 // Every size that holds the whole patch takes the same time.
-pub proof fn one_chunk(
-  fitted: Model,
-  device: Device,
-  patch_bytes: Positive,
-  a: Positive,
-  b: Positive,
-) {
-  require fitted.is_sound(), a >= patch_bytes, b >= patch_bytes
-  claim identical(
-    fitted.update_micros(device, patch_bytes, a),
-    fitted.update_micros(device, patch_bytes, b),
-  )
+pub proof fn one_chunk(fitted: Model, update: Update, a: Positive, b: Positive) {
+  require fitted.is_sound(), a >= update.patch_bytes, b >= update.patch_bytes
+  claim identical(fitted.update_micros(update, a), fitted.update_micros(update, b))
 }

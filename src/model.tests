@@ -8,6 +8,8 @@ const device = Device {
   ack_micros: 50,
 }
 
+fn patch_of(patch_bytes: Positive) -> Update { Update { device, patch_bytes } }
+
 fn model_with(hazard: Line) -> Model {
   Model {
     erase: Line { fixed: 7.0, slope: 1000.0 },
@@ -21,9 +23,9 @@ test "times that were worked out by hand, for a link that loses every other atte
   expect model.failure_probability(200).is_near(0.5, 1e-12)
 
   // 200 bytes take 2 * 250 + 2007 + 403, and 30 bytes take 2 * 80 + 1007 + 63.
-  expect model.update_micros(device, 600, 200).is_near(3.0 * 2910.0, 1e-9)
-  expect model.update_micros(device, 630, 200).is_near(3.0 * 2910.0 + 1230.0, 1e-9)
-  expect model.update_micros(device, 30, 200).is_near(1230.0, 1e-9)
+  expect model.update_micros(patch_of(600), 200).is_near(3.0 * 2910.0, 1e-9)
+  expect model.update_micros(patch_of(630), 200).is_near(3.0 * 2910.0 + 1230.0, 1e-9)
+  expect model.update_micros(patch_of(30), 200).is_near(1230.0, 1e-9)
 }
 
 test "the expected time is the average of simulated updates" {
@@ -40,7 +42,7 @@ test "the expected time is the average of simulated updates" {
   }
 
   model = model_with(Line { fixed: (1.0 / 0.9).ln(), slope: (1.0 / 0.996).ln() })
-  expect (model.update_micros(device, 750, 300) - F64(total) / 4000.0).abs() < 75.0
+  expect (model.update_micros(patch_of(750), 300) - F64(total) / 4000.0).abs() < 75.0
 }
 
 test "a probability is neither 0 nor 1, however good or bad the link is" {
@@ -61,7 +63,7 @@ test "a model isn't sound if a parameter is negative or not finite, or its link 
 
 test "a time that's too long for a float is infinite" {
   model = model_with(Line { fixed: 0.0, slope: 10.0 })
-  expect model.update_micros(device, each(100, 200, 400, 450), 200) == F64.infinity()
+  expect model.update_micros(patch_of(each(100, 200, 400, 450)), 200) == F64.infinity()
 }
 
 // The prover can't follow exp, so these two ranges are checked at run time. Neither check may fail.
@@ -74,7 +76,7 @@ test "the most extreme sound models still give a probability and a time" {
   bytes = each(1, 1000, Int.max_value())
   expect model.is_sound()
   expect 0.0 < model.failure_probability(bytes) < 1.0
-  expect model.update_micros(radio, bytes, each(100, 1000)) > 0.0
+  expect model.update_micros(Update { device: radio, patch_bytes: bytes }, each(100, 1000)) > 0.0
 }
 
 // A probability that was clamped by more than its rounding wouldn't agree with the time.
@@ -82,6 +84,6 @@ test "the time allows for as many attempts as the probability implies" (fixed: u
   free = Line { fixed: 0.0, slope: 0.0 }
   hazard = Line { fixed: F64(fixed) / 50.0, slope: (F64(per_byte) + 1.0) / 5000.0 }
   model = Model { erase: free, write: free, hazard }
-  attempts = model.update_micros(device, 200, 200) / 250.0
+  attempts = model.update_micros(patch_of(200), 200) / 250.0
   expect (attempts * (1.0 - model.failure_probability(200))).is_near(1.0, 1e-8)
 }

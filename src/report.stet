@@ -10,7 +10,7 @@ import ./devices { Device, Positive }
 import ./fleet { Goal, Times, Unit }
 import ./log_rules { Kind }
 import ./logs { Logs, Rejection, Samples, Tally }
-import ./model { ExpectedMicros, Line, Model, Probability }
+import ./model { ExpectedMicros, Line, Model, Probability, Update }
 import ./objective { Objective }
 import ./odd_lines
 import ./search
@@ -50,52 +50,41 @@ fn parameters(fit: Fit) -> Text {
     """
 }
 
-fn candidate_row(
-  fitted: Model,
-  device: Device,
-  patch_bytes: Positive,
-  pages: Positive,
-  winner: Positive,
-) -> List<Text> {
+fn candidate_row(fitted: Model, update: Update, pages: Positive, winner: Positive) -> List<Text> {
   proved require fitted.is_sound()
 
   // A row has its own size's figures, and a star only if that size is the winner.
-  spec size = pages * device.page_bytes
+  spec size = pages * update.device.page_bytes
   claim result.size == if size == winner { 5 } else { 4 }
   claim result[0] == signed_decimal(pages) and result[1] == signed_decimal(size)
-  claim result[2] == percent(fitted.failure_probability(min(size, patch_bytes)))
-  claim result[3] == seconds(fitted.update_micros(device, patch_bytes, size))
+  claim result[2] == percent(fitted.failure_probability(min(size, update.patch_bytes)))
+  claim result[3] == seconds(fitted.update_micros(update, size))
   claim if size == winner { result[4] == "*" }
 
-  bytes = pages * device.page_bytes
+  bytes = pages * update.device.page_bytes
   var row: List<Text> = [
     "{pages}",
     "{bytes}",
-    percent(fitted.failure_probability(min(bytes, patch_bytes))),
-    seconds(fitted.update_micros(device, patch_bytes, bytes)),
+    percent(fitted.failure_probability(min(bytes, update.patch_bytes))),
+    seconds(fitted.update_micros(update, bytes)),
   ]
 
   if bytes == winner { row.push("*") }
   row
 }
 
-fn candidate_rows(
-  fitted: Model,
-  device: Device,
-  patch_bytes: Positive,
-  winner: Positive,
-) -> List<List<Text>> {
+fn candidate_rows(fitted: Model, update: Update, winner: Positive) -> List<List<Text>> {
   proved require fitted.is_sound()
 
   // Below the headings, there's a row for each candidate, in order.
-  claim result.size == 1 + search.max_pages(device, patch_bytes)
+  claim result.size == 1 + search.max_pages(update)
   claim every pages in 1..result.size {
-    result[pages] == candidate_row(fitted, device, patch_bytes, pages, winner)
+    result[pages] == candidate_row(fitted, update, pages, winner)
   }
 
   var rows: List<List<Text>> = [["pages", "bytes", "P(lost)", "expected time"]]
-  for done in 0..search.max_pages(device, patch_bytes) {
-    rows.push(candidate_row(fitted, device, patch_bytes, done + 1, winner))
+  for done in 0..search.max_pages(update) {
+    rows.push(candidate_row(fitted, update, done + 1, winner))
   }
 
   rows
@@ -106,19 +95,19 @@ fn aligned(rows: [List<Text>]) -> Text {
   unicode.format_table(rows, List.filled(rows[0].size, unicode.Align.right))
 }
 
-fn winner_line(fitted: Model, device: Device, patch_bytes: Positive, winner: Positive) -> Text {
-  proved require fitted.is_sound() and winner % device.page_bytes == 0
+fn winner_line(fitted: Model, update: Update, winner: Positive) -> Text {
+  proved require fitted.is_sound() and winner % update.device.page_bytes == 0
   claim result
     == "winner: ".bytes
       + signed_decimal(winner)
       + " bytes ("
-      + (winner / device.page_bytes).with_noun("page", "pages")
+      + (winner / update.device.page_bytes).with_noun("page", "pages")
       + "), expected time "
-      + seconds(fitted.update_micros(device, patch_bytes, winner))
+      + seconds(fitted.update_micros(update, winner))
       + "\n"
 
-  pages = device.pages_for(winner).with_noun("page", "pages")
-  time = seconds(fitted.update_micros(device, patch_bytes, winner))
+  pages = update.device.pages_for(winner).with_noun("page", "pages")
+  time = seconds(fitted.update_micros(update, winner))
   "winner: {winner} bytes ({pages}), expected time {time}\n"
 }
 
@@ -156,19 +145,13 @@ fn advice_line(device: Device, winner: Choice, current: Choice) -> Text {
 }
 
 // The two lines on the size that's in use today, if it was given.
-fn current_lines(
-  fitted: Model,
-  device: Device,
-  patch_bytes: Positive,
-  winner: Positive,
-  current: Positive?,
-) -> Text {
-  proved require fitted.is_sound() and advice.can_use(device, winner)
+fn current_lines(fitted: Model, update: Update, winner: Positive, current: Positive?) -> Text {
+  proved require fitted.is_sound() and advice.can_use(update.device, winner)
 
   // The time is the one that a row for that size has, and the advice goes by it before rounding.
   claim if current is some(size) {
-    micros = fitted.update_micros(device, patch_bytes, size)
-    least = fitted.update_micros(device, patch_bytes, winner)
+    micros = fitted.update_micros(update, size)
+    least = fitted.update_micros(update, winner)
     result
       == "current: ".bytes
         + signed_decimal(size)
@@ -176,7 +159,7 @@ fn current_lines(
         + seconds(micros)
         + "\n"
         + advice_line(
-          device,
+          update.device,
           Choice { bytes: winner, micros: least },
           Choice { bytes: size, micros },
         )
@@ -185,9 +168,9 @@ fn current_lines(
   }
 
   bytes = current else return ""
-  today = Choice { bytes, micros: fitted.update_micros(device, patch_bytes, bytes) }
-  best = Choice { bytes: winner, micros: fitted.update_micros(device, patch_bytes, winner) }
-  "current: {bytes} bytes, expected time {seconds(today.micros)}\n{advice_line(device, best, today)}"
+  today = Choice { bytes, micros: fitted.update_micros(update, bytes) }
+  best = Choice { bytes: winner, micros: fitted.update_micros(update, winner) }
+  "current: {bytes} bytes, expected time {seconds(today.micros)}\n{advice_line(update.device, best, today)}"
 }
 
 const unsettled = "the fit was still improving when its steps ran out"
@@ -293,32 +276,26 @@ pub fn heading(name: Str, device: Device) -> Text {
 }
 
 // Returns a device's parameters, its candidates, the winner, and any advice and warnings.
-fn tuning(
-  samples: Samples,
-  fit: Fit,
-  device: Device,
-  patch_bytes: Positive,
-  current: Positive?,
-) -> Text {
+fn tuning(samples: Samples, fit: Fit, update: Update, current: Positive?) -> Text {
   proved require fit.model.is_sound()
 
   // The starred row and the winner's line both have the size that the search found.
-  spec fastest = search.winner_for_model(fit.model, device, patch_bytes)
+  spec fastest = search.winner_for_model(fit.model, update)
   claim result == concat([
     parameters(fit),
     "\n",
-    aligned(candidate_rows(fit.model, device, patch_bytes, fastest)),
+    aligned(candidate_rows(fit.model, update, fastest)),
     "\n",
-    winner_line(fit.model, device, patch_bytes, fastest),
-    current_lines(fit.model, device, patch_bytes, fastest, current),
-    warning_lines(warnings(samples, fit, min(fastest, patch_bytes))),
+    winner_line(fit.model, update, fastest),
+    current_lines(fit.model, update, fastest, current),
+    warning_lines(warnings(samples, fit, min(fastest, update.patch_bytes))),
   ])
 
-  winner = search.winner_for_model(fit.model, device, patch_bytes)
-  candidates = aligned(candidate_rows(fit.model, device, patch_bytes, winner))
-  verdict = winner_line(fit.model, device, patch_bytes, winner)
-  comparison = current_lines(fit.model, device, patch_bytes, winner, current)
-  doubts = warning_lines(warnings(samples, fit, min(winner, patch_bytes)))
+  winner = search.winner_for_model(fit.model, update)
+  candidates = aligned(candidate_rows(fit.model, update, winner))
+  verdict = winner_line(fit.model, update, winner)
+  comparison = current_lines(fit.model, update, winner, current)
+  doubts = warning_lines(warnings(samples, fit, min(winner, update.patch_bytes)))
   "{parameters(fit)}\n{candidates}\n{verdict}{comparison}{doubts}"
 }
 
@@ -343,9 +320,15 @@ pub fn outcome(
     by_name.get(name) is some(own)
       and result.text
         == if own.units.is_empty() {
-          tuning(own, descent.fit(Objective(own)), device, patch_bytes, current)
+          tuning(own, descent.fit(Objective(own)), Update { device, patch_bytes }, current)
         } else {
-          fleet_tuning(own, descent.fit(Objective(own)), device, patch_bytes, goal, current)
+          fleet_tuning(
+            own,
+            descent.fit(Objective(own)),
+            Update { device, patch_bytes },
+            goal,
+            current,
+          )
         }
   }
 
@@ -357,9 +340,9 @@ pub fn outcome(
 
   fit = descent.fit(whole)
   text = if samples.units.is_empty() {
-    tuning(samples, fit, device, patch_bytes, current)
+    tuning(samples, fit, Update { device, patch_bytes }, current)
   } else {
-    fleet_tuning(samples, fit, device, patch_bytes, goal, current)
+    fleet_tuning(samples, fit, Update { device, patch_bytes }, goal, current)
   }
 
   Outcome { text, is_tuned: true }

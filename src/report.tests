@@ -20,7 +20,8 @@ fn samples_with(transfers: [(Int, Int, Int)]) -> Samples {
 
 test "the parameters, each candidate and the winner" {
   device = Device { page_bytes: 100, buffer_bytes: 350, bits_per_second: 8000, ack_micros: 400_000 }
-  expect tuning(samples_with([(100, 30, 1), (300, 30, 5)]), fit, device, 600, none) == """
+  update = Update { device, patch_bytes: 600 }
+  expect tuning(samples_with([(100, 30, 1), (300, 30, 5)]), fit, update, none) == """
     fit:   4 steps, loss 2.5 -> 2.25
     erase: 500 us + 2000 us per page
     write: 100 us + 4 us per byte
@@ -57,7 +58,7 @@ test "the one starred row is the fastest, and the winner's line repeats it" (
   hazard = Line { fixed: 0.1, slope: F64(flakiness) / 10_000.0 }
   values = [500.0, 2000.0, 100.0, 4.0, hazard.fixed, hazard.slope]
   fitted = Fit { ..fit, model: Model { ..fit.model, hazard } }
-  text = tuning(samples_with([(100, 9, 1)]), fitted, device, patch_bytes, none)
+  text = tuning(samples_with([(100, 9, 1)]), fitted, Update { device, patch_bytes }, none)
   section = Section(text)
 
   sizes = List.filled_by(buffer_bytes / page_bytes, i => (i + 1) * page_bytes)
@@ -144,7 +145,9 @@ test "a unit's fit that didn't settle gets the warning, once" {
 test "a unit's name is printed as safely as a device's" {
   device = Device { page_bytes: 100, buffer_bytes: 100, bits_per_second: 8000, ack_micros: 0 }
   unit = Unit("soil/{each("\u{1b}", "\u{202e}", "\u{200e}")}1", tallies([(1, 1, 0)]), fit.model)
-  expect aligned(unit_rows([unit], device, 100, 100)).lines()[1].starts_with("soil/\u{fffd}1 ")
+  expect aligned(unit_rows([unit], Update { device, patch_bytes: 100 }, 100))
+    .lines()[1]
+    .starts_with("soil/\u{fffd}1 ")
 }
 
 // The claims speak of times that aren't finite, and this ties those to what's printed.
