@@ -44,12 +44,10 @@ pub proof fn untuned_device_gets_no_advice(
   by_name: Map<Text, Samples>,
   name: Text,
   device: Device,
-  patch_bytes: Positive,
-  goal: Goal,
-  current: Positive,
+  request: Request,
 ) {
-  claim if outcome(by_name, name, device, patch_bytes, goal, none) returns plain
-      and outcome(by_name, name, device, patch_bytes, goal, current) returns advised {
+  claim if outcome(by_name, name, device, Request { ..request, current_bytes: none }) returns plain
+      and outcome(by_name, name, device, request) returns advised {
     advised.is_tuned == plain.is_tuned and (plain.is_tuned or advised.text == plain.text)
   }
 }

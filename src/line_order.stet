@@ -189,18 +189,10 @@ proof fn same_fleet_tuning(
   }
 }
 
-proof fn same_outcome(
-  a: Logs,
-  b: Logs,
-  name: Text,
-  device: Device,
-  patch_bytes: Positive,
-  goal: Goal,
-  current: Positive?,
-) {
+proof fn same_outcome(a: Logs, b: Logs, name: Text, device: Device, request: Request) {
   require use_same_lines(a, b)
-  claim if outcome(a.samples, name, device, patch_bytes, goal, current) returns x
-      and outcome(b.samples, name, device, patch_bytes, goal, current) returns y {
+  claim if outcome(a.samples, name, device, request) returns x
+      and outcome(b.samples, name, device, request) returns y {
     x.text == y.text and x.is_tuned == y.is_tuned
   }
 
@@ -209,66 +201,54 @@ proof fn same_outcome(
   own_b = b.samples.get(name) else Samples {}
   objective.same_objective(own_a, own_b)
   if Objective(own_a) returns whole and descent.fit(whole) returns fit {
-    same_tuning(own_a, own_b, fit, Update { device, patch_bytes }, current)
-    same_fleet_tuning(own_a, own_b, fit, Update { device, patch_bytes }, goal, current)
+    update = Update { device, patch_bytes: request.patch_bytes }
+    same_tuning(own_a, own_b, fit, update, request.current_bytes)
+    same_fleet_tuning(own_a, own_b, fit, update, request.goal, request.current_bytes)
   }
 }
 
-proof fn same_sections(a: Logs, b: Logs, patch_bytes: Positive, goal: Goal, current: Positive?) {
+proof fn same_sections(a: Logs, b: Logs, request: Request) {
   require use_same_lines(a, b)
   require every name, device in a.devices {
-    outcome(a.samples, name, device, patch_bytes, goal, current) returns _
-      and outcome(b.samples, name, device, patch_bytes, goal, current) returns _
+    outcome(a.samples, name, device, request) returns _
+      and outcome(b.samples, name, device, request) returns _
   }
 
-  claim sections(a.samples, a.devices.entry_list(), patch_bytes, goal, current)
-    == sections(b.samples, b.devices.entry_list(), patch_bytes, goal, current)
+  claim sections(a.samples, a.devices.entry_list(), request)
+    == sections(b.samples, b.devices.entry_list(), request)
 
   listed = a.devices.entry_list()
   prove every device in listed {
-    outcome(a.samples, device.key, device.value, patch_bytes, goal, current).text
-      == outcome(b.samples, device.key, device.value, patch_bytes, goal, current).text
+    outcome(a.samples, device.key, device.value, request).text
+      == outcome(b.samples, device.key, device.value, request).text
   } by {
-    same_outcome(a, b, device.key, device.value, patch_bytes, goal, current)
+    same_outcome(a, b, device.key, device.value, request)
   }
 }
 
 // Two runs that read the same lines, in any order, print the same report.
-pub proof fn order_is_ignored(
-  a: Logs,
-  b: Logs,
-  patch_bytes: Positive,
-  goal: Goal,
-  current: Positive?,
-) {
+pub proof fn order_is_ignored(a: Logs, b: Logs, request: Request) {
   require identical(a.devices, b.devices), is_permutation(a.lines, b.lines)
   require every name, device in a.devices {
-    outcome(a.samples, name, device, patch_bytes, goal, current) returns _
-      and outcome(b.samples, name, device, patch_bytes, goal, current) returns _
+    outcome(a.samples, name, device, request) returns _
+      and outcome(b.samples, name, device, request) returns _
   }
 
-  claim whole_text(a, patch_bytes, goal, current) == whole_text(b, patch_bytes, goal, current)
+  claim whole_text(a, request) == whole_text(b, request)
 
   same_counts(a, b)
-  same_sections(a, b, patch_bytes, goal, current)
+  same_sections(a, b, request)
 }
 
 // A line that's rejected, wherever it comes, adds 1 to its reason's count and changes nothing else.
-pub proof fn rejected_line_is_only_counted(
-  a: Logs,
-  b: Logs,
-  at: Size,
-  patch_bytes: Positive,
-  goal: Goal,
-  current: Positive?,
-) {
+pub proof fn rejected_line_is_only_counted(a: Logs, b: Logs, at: Size, request: Request) {
   require identical(a.devices, b.devices),
     at < a.lines.size,
     identical(b.lines, a.lines.without(at))
   require log_rules.rejection(a.lines[at], a.devices) is not none
   require every name, device in a.devices {
-    outcome(a.samples, name, device, patch_bytes, goal, current) returns _
-      and outcome(b.samples, name, device, patch_bytes, goal, current) returns _
+    outcome(a.samples, name, device, request) returns _
+      and outcome(b.samples, name, device, request) returns _
   }
 
   claim a.used == b.used
@@ -277,13 +257,13 @@ pub proof fn rejected_line_is_only_counted(
       == b.rejected(reason) + Int(log_rules.rejection(a.lines[at], a.devices) == reason)
   }
 
-  claim sections(a.samples, a.devices.entry_list(), patch_bytes, goal, current)
-    == sections(b.samples, b.devices.entry_list(), patch_bytes, goal, current)
+  claim sections(a.samples, a.devices.entry_list(), request)
+    == sections(b.samples, b.devices.entry_list(), request)
 
   // The rejected line was never among the used ones, which are all that a device's section reads.
   prove identical(used_lines(a), used_lines(b))
 
-  same_sections(a, b, patch_bytes, goal, current)
+  same_sections(a, b, request)
 }
 
 // If a unit has the same link lines in two runs, it has the same own link model in both, or none.

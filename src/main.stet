@@ -7,6 +7,7 @@ import ./fleet { Goal }
 import ./line_endings
 import ./logs { Logs }
 import ./report
+import ./request { Request }
 
 // Fits erase, write and link models to device logs, and picks each device's fastest chunk size.
 //
@@ -64,15 +65,13 @@ fn read_inputs(options: Options) -> Logs {
 }
 
 // Returns whether every device was tuned.
-fn print_report(read: Logs, patch_bytes: Positive, goal: Goal, current: Positive?) -> Bool {
+fn print_report(read: Logs, request: Request) -> Bool {
   // Each device is printed once, in the list's order, with its own outcome under its own heading.
-  claim if succeeds {
-    io.printed() == report.whole_text(read, patch_bytes, goal, current)
-  }
+  claim if succeeds { io.printed() == report.whole_text(read, request) }
 
   claim if succeeds {
     result == every name, device in read.devices {
-      report.outcome(read.samples, name, device, patch_bytes, goal, current).is_tuned
+      report.outcome(read.samples, name, device, request).is_tuned
     }
   }
 
@@ -81,13 +80,12 @@ fn print_report(read: Logs, patch_bytes: Positive, goal: Goal, current: Positive
   listed = read.devices.entry_list()
   for done, device in listed {
     invariant io.printed()
-      == report.line_counts(read).bytes
-        + report.sections(read.samples, listed[..done], patch_bytes, goal, current)
+      == report.line_counts(read).bytes + report.sections(read.samples, listed[..done], request)
     invariant is_complete == every earlier in listed[..done] {
-      report.outcome(read.samples, earlier.key, earlier.value, patch_bytes, goal, current).is_tuned
+      report.outcome(read.samples, earlier.key, earlier.value, request).is_tuned
     }
 
-    outcome = report.outcome(read.samples, device.key, device.value, patch_bytes, goal, current)
+    outcome = report.outcome(read.samples, device.key, device.value, request)
     io.write_stdout(report.heading(device.key, device.value))
     io.write_stdout(outcome.text)
     if not outcome.is_tuned { is_complete = false }
@@ -99,12 +97,12 @@ fn print_report(read: Logs, patch_bytes: Positive, goal: Goal, current: Positive
 fn main() -> u8 {
   // The one report is for the logs that were read, and for the options that were given.
   claim print_report.calls.size <= 1
-  claim before print_report(printed, patch_bytes, goal, current) {
+  claim before print_report(printed, request) {
     any read_inputs(asked) returned found {
       identical(printed, found)
-        and patch_bytes == asked.patch_bytes
-        and goal == asked.goal
-        and current == asked.current_bytes
+        and request.patch_bytes == asked.patch_bytes
+        and request.goal == asked.goal
+        and request.current_bytes == asked.current_bytes
     }
   }
 
@@ -112,9 +110,13 @@ fn main() -> u8 {
 
   options = cli.read<Options>("chunk-tuner") catch e { return cli.report(e) }
   read = read_inputs(options) catch e { return io.report(2, "chunk-tuner: {e.message}") }
-  is_complete = print_report(
-    read, options.patch_bytes, options.goal, options.current_bytes,
-  ) catch e {
+  request = Request {
+    patch_bytes: options.patch_bytes,
+    goal: options.goal,
+    current_bytes: options.current_bytes,
+  }
+
+  is_complete = print_report(read, request) catch e {
     return io.report(3, "chunk-tuner: the output is incomplete: {e}")
   }
 

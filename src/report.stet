@@ -13,6 +13,7 @@ import ./logs { Logs, Rejection, Samples, Tally }
 import ./model { ExpectedMicros, Line, Model, Probability, Update }
 import ./objective { Objective }
 import ./odd_lines
+import ./request { Request }
 import ./search
 
 pub fn line_counts(read: Logs) -> Text {
@@ -306,9 +307,7 @@ pub fn outcome(
   by_name: Map<Text, Samples>,
   name: Str,
   device: Device,
-  patch_bytes: Positive,
-  goal: Goal,
-  current: Positive?,
+  request: Request,
 ) -> Outcome {
   // A device is tuned if it has lines of each kind, and from its own lines alone.
   claim result.is_tuned
@@ -317,18 +316,13 @@ pub fn outcome(
       and own.writes.size > 0
       and own.transfers.size > 0)
   claim if result.is_tuned {
+    asked = Update { device, patch_bytes: request.patch_bytes }
     by_name.get(name) is some(own)
       and result.text
         == if own.units.is_empty() {
-          tuning(own, descent.fit(Objective(own)), Update { device, patch_bytes }, current)
+          tuning(own, descent.fit(Objective(own)), asked, request.current_bytes)
         } else {
-          fleet_tuning(
-            own,
-            descent.fit(Objective(own)),
-            Update { device, patch_bytes },
-            goal,
-            current,
-          )
+          fleet_tuning(own, descent.fit(Objective(own)), asked, request.goal, request.current_bytes)
         }
   }
 
@@ -339,10 +333,11 @@ pub fn outcome(
   }
 
   fit = descent.fit(whole)
+  update = Update { device, patch_bytes: request.patch_bytes }
   text = if samples.units.is_empty() {
-    tuning(samples, fit, Update { device, patch_bytes }, current)
+    tuning(samples, fit, update, request.current_bytes)
   } else {
-    fleet_tuning(samples, fit, Update { device, patch_bytes }, goal, current)
+    fleet_tuning(samples, fit, update, request.goal, request.current_bytes)
   }
 
   Outcome { text, is_tuned: true }
@@ -351,18 +346,15 @@ pub fn outcome(
 pub spec fn sections(
   by_name: Map<Text, Samples>,
   listed: [MapEntry<Text, Device>],
-  patch_bytes: Positive,
-  goal: Goal,
-  current: Positive?,
+  request: Request,
 ) -> [u8] {
   listed.flat_map(device => {
     heading(device.key, device.value).bytes
-      + outcome(by_name, device.key, device.value, patch_bytes, goal, current).text
+      + outcome(by_name, device.key, device.value, request).text
   })
 }
 
 // All that the tool prints to standard output.
-pub spec fn whole_text(read: Logs, patch_bytes: Positive, goal: Goal, current: Positive?) -> [u8] {
-  line_counts(read).bytes
-    + sections(read.samples, read.devices.entry_list(), patch_bytes, goal, current)
+pub spec fn whole_text(read: Logs, request: Request) -> [u8] {
+  line_counts(read).bytes + sections(read.samples, read.devices.entry_list(), request)
 }
