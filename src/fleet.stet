@@ -2,6 +2,7 @@
 
 import ./descent { Fit }
 import ./devices { Positive }
+import ./link_coverage { LinkCoverage }
 import ./logs { Samples, Tally }
 import ./model { ExpectedMicros, Model, Update }
 import ./objective { Objective }
@@ -10,22 +11,6 @@ const min_own_lines = 10
 
 // Whether a unit's link model is fitted from its own lines, or is its device's.
 pub type Link = own | shared
-
-// What a unit's link lines hold, as far as the warnings ask.
-pub data LinkCoverage { shortest: Positive, longest: Positive, is_all_lost: Bool }
-
-fn LinkCoverage.new(transfers: Map<Positive, Tally>) -> LinkCoverage {
-  claim transfers.has(result.shortest) and transfers.has(result.longest)
-  claim every bytes, _ in transfers { result.shortest <= bytes <= result.longest }
-  claim result.is_all_lost == every _, tally in transfers { tally.total == tally.count }
-
-  lengths = transfers.keys()
-  LinkCoverage {
-    shortest: lengths.min() else panic("a unit has a link line"),
-    longest: lengths.max() else panic("a unit has a link line"),
-    is_all_lost: transfers.all((_, tally) => tally.total == tally.count),
-  }
-}
 
 pub type Unit {
   pub readonly name: Text,
@@ -195,7 +180,7 @@ pub proof fn same_unit(
 
   permutation_of_equal_maps(a, b)
   objective.same_link(a, b)
-  if LinkCoverage(a) returns x and LinkCoverage(b) returns y { prove identical(x, y) }
+  link_coverage.same_coverage(a, b)
 }
 
 // Equal tallies give the same units to the last bit, whatever order they were made in.

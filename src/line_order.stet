@@ -134,7 +134,7 @@ proof fn same_warnings(a: Samples, b: Samples, fit: Fit, sent_bytes: Positive) {
   odd_lines.same_stall(a.erases, b.erases)
   odd_lines.same_stall(a.writes, b.writes)
   odd_lines.same_other_lines(a.transfers, b.transfers)
-  prove identical(Coverage(a, sent_bytes), Coverage(b, sent_bytes))
+  link_coverage.same_coverage(a.transfers, b.transfers)
 }
 
 proof fn same_tuning(a: Samples, b: Samples, fit: Fit, update: Update, current: Positive?) {

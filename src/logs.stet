@@ -11,9 +11,16 @@ pub table Rejection | label: LogLine {
   out_of_range      | "out of range"
 }
 
-// The lines of one kind at one length. `total` adds up their microseconds, or for the link, counts
-// the chunks that were lost. `longest` is the most that one line added to it.
+// The lines of one kind at one length. Each has an amount: its microseconds, or for the link, 1 if
+// its chunk was lost and 0 if it wasn't. `total` adds those up, and `longest` is the greatest.
 pub data Tally { count: Int = 0, total: i128 = 0, longest: Int = 0 }
+
+// For a tally of link lines.
+pub fn Tally.lost_chunks(self) -> i128 {
+  claim result == @total
+
+  @total
+}
 
 // One device's tallies. Erases are keyed by pages, and the others by bytes.
 pub data Samples {

@@ -8,6 +8,7 @@ import ./advice { Choice }
 import ./descent { Fit }
 import ./devices { Device, Positive }
 import ./fleet { Goal, Times, Unit }
+import ./link_coverage { LinkCoverage }
 import ./log_rules { Kind }
 import ./logs { Logs, Rejection, Samples, Tally }
 import ./model { ExpectedMicros, Line, Model, Probability, Update }
@@ -181,65 +182,6 @@ fn stall_warning(kind: Str, micros: Int) -> Text {
   "one {kind} took {micros} us, over 10 times the others of its length"
 }
 
-// How much a device's logs can say about a winner, whose longest chunk holds `sent_bytes`.
-type Coverage {
-  erase_lengths: Int,
-  write_lengths: Int,
-  link_lengths: Int,
-  is_none_lost: Bool,
-  is_all_lost: Bool,
-  is_longer_than_logged: Bool,
-  is_shorter_than_logged: Bool,
-  erase_stall: Int?,
-  write_stall: Int?,
-  other_link_lines: Int,  // Those that aren't at the commonest length.
-}
-
-fn Coverage.new(samples: Samples, sent_bytes: Positive) -> Coverage {
-  Samples { erases, writes, transfers, units: _ } = samples
-  Coverage {
-    erase_lengths: erases.size,
-    write_lengths: writes.size,
-    link_lengths: transfers.size,
-    is_none_lost: transfers.all((_, tally) => tally.total == 0),
-    is_all_lost: transfers.all((_, tally) => tally.total == tally.count),
-    is_longer_than_logged: transfers.all((bytes, _) => bytes < sent_bytes),
-    is_shorter_than_logged: transfers.all((bytes, _) => bytes > sent_bytes),
-    erase_stall: odd_lines.longest_stall(erases),
-    write_stall: odd_lines.longest_stall(writes),
-    other_link_lines: odd_lines.lines_at_other_lengths(transfers),
-  }
-}
-
-fn Coverage.warnings(self, fit: Fit) -> List<Text> {
-  var found = List<Text>()
-  if not fit.is_settled { found.push(unsettled) }
-  for (kind, lengths) in [
-    ("erase", @erase_lengths),
-    ("write", @write_lengths),
-    ("link", @link_lengths),
-  ] {
-    if lengths == 1 {
-      found.push("the {kind} lines have one length, so no fixed part was fitted")
-    }
-  }
-
-  if @is_none_lost { found.push("no logged chunk was lost") }
-  if @is_all_lost { found.push("every logged chunk was lost") }
-  if @is_longer_than_logged {
-    found.push("the winner is longer than any chunk in the link lines")
-  } else if @is_shorter_than_logged {
-    found.push("the winner is shorter than any chunk in the link lines")
-  }
-
-  for (kind, stall) in [("erase", @erase_stall), ("write", @write_stall)] {
-    if stall is some(micros) { found.push(stall_warning(kind, micros)) }
-  }
-
-  if 1 <= @other_link_lines <= 29 { found.push(few_link_lines) }
-  found
-}
-
 // Whether the longest stall of each kind, and a shortage of link lines, each have their warning.
 spec fn names_odd_lines(found: [Text], samples: Samples) -> Bool {
   if odd_lines.longest_stall(samples.erases) is some(micros)
@@ -255,12 +197,39 @@ spec fn names_odd_lines(found: [Text], samples: Samples) -> Bool {
   not (0 < odd_lines.lines_at_other_lengths(samples.transfers) < 30) or found.has(few_link_lines)
 }
 
-// The reasons to doubt a winner.
+// The reasons to doubt a winner, whose longest chunk holds `sent_bytes`.
 fn warnings(samples: Samples, fit: Fit, sent_bytes: Positive) -> List<Text> {
   claim fit.is_settled or result.has(unsettled)
   claim names_odd_lines(result, samples)
 
-  Coverage(samples, sent_bytes).warnings(fit)
+  Samples { erases, writes, transfers, units: _ } = samples
+  var found = List<Text>()
+  if not fit.is_settled { found.push(unsettled) }
+  for (kind, lengths) in [
+    ("erase", erases.size),
+    ("write", writes.size),
+    ("link", transfers.size),
+  ] {
+    if lengths == 1 {
+      found.push("the {kind} lines have one length, so no fixed part was fitted")
+    }
+  }
+
+  link = LinkCoverage(transfers)
+  if link.is_none_lost { found.push("no logged chunk was lost") }
+  if link.is_all_lost { found.push("every logged chunk was lost") }
+  if sent_bytes > link.longest {
+    found.push("the winner is longer than any chunk in the link lines")
+  }
+
+  if sent_bytes < link.shortest {
+    found.push("the winner is shorter than any chunk in the link lines")
+  }
+
+  if odd_lines.longest_stall(erases) is some(micros) { found.push(stall_warning("erase", micros)) }
+  if odd_lines.longest_stall(writes) is some(micros) { found.push(stall_warning("write", micros)) }
+  if 1 <= odd_lines.lines_at_other_lengths(transfers) <= 29 { found.push(few_link_lines) }
+  found
 }
 
 fn warning_lines(found: [Text]) -> Text {
