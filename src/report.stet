@@ -7,6 +7,7 @@ import unicode
 import ./advice { Choice }
 import ./descent { Fit }
 import ./devices { Device, Positive }
+import ./figures { number, percent, seconds }
 import ./fleet { Goal, Times, Unit }
 import ./link_coverage { LinkCoverage }
 import ./log_rules { Kind }
@@ -21,20 +22,6 @@ pub fn line_counts(read: Logs) -> Text {
   rejected = Rejection.all.sum(reason => read.rejected(reason))
   reasons = Rejection.all.map(reason => "{read.rejected(reason)} {reason.label}").join(", ")
   "log lines: {read.used} used, {rejected} rejected ({reasons})\n"
-}
-
-fn number(value: F64) -> Text { printf.format_double(value, 'g', 6) }
-
-// Rounding must not make a chunk look certain to arrive, or certain to be lost.
-fn percent(probability: Probability) -> Text {
-  if probability < 0.0001 { return "<0.01%" }
-  if probability > 0.9999 { return ">99.99%" }
-  "{(probability * 100.0).to_fixed(2)}%"
-}
-
-fn seconds(micros: ExpectedMicros) -> Text {
-  if micros < 1e15 { return "{(micros / 1e6).to_fixed(3)} s" }
-  if micros.is_finite() { "{number(micros / 1e6)} s" } else { "over 1e+302 s" }
 }
 
 fn cost(line: Line, measure: Str) -> Text {

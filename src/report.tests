@@ -80,15 +80,6 @@ test "the one starred row is the fastest, and the winner's line repeats it" (
     == ["winner: {sizes[best]} bytes ({pages}), expected time {starred.text("expected time")}"]
 }
 
-test "a probability is never printed as 0 or 1" (probability: Probability) {
-  expect percent(probability) is not "0.00%" | "100.00%"
-}
-
-test "extreme values" {
-  expect percent(0.00004) == "<0.01%" and percent(0.99996) == ">99.99%"
-  expect seconds(1.5e40) == "1.5e+34 s" and seconds(F64.infinity()) == "over 1e+302 s"
-}
-
 test "each reason to doubt a winner" {
   varied = samples_with([(100, 30, 1), (300, 30, 5)])
   expect warnings(varied, fit, each(100, 300)).is_empty()
