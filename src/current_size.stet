@@ -39,7 +39,7 @@ pub proof fn fleet_current_line_repeats_its_row(
 }
 
 // The current size doesn't decide whether a device is tuned, and adds nothing to one that isn't.
-// For one that is, `tuning` and `fleet_tuning` claim that it only goes into its own two lines.
+// For one that is, `tuning_text` claims that it only goes into its own two lines.
 pub proof fn untuned_device_gets_no_advice(
   by_name: Map<Text, Samples>,
   name: Text,

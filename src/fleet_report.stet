@@ -32,56 +32,52 @@ fn fleet_rows(units: [Unit], update: Update, winner: Positive) -> List<List<Text
   rows
 }
 
-fn unit_row(unit: Unit, update: Update, winner: Positive) -> List<Text> {
+fn unit_row(tuned: Tuning, unit: Unit) -> List<Text> {
   // A row has its own unit's figures, at the fleet's winner and then at its own.
-  spec fastest = search.winner_for_model(unit.model, update)
+  spec fastest = search.winner_for_model(unit.model, tuned.update)
+  spec sent_bytes = min(tuned.winner, tuned.update.patch_bytes)
   claim result.size == 7
   claim result[0] == printf.replace_control_chars(unit.name)
   claim result[1] == signed_decimal(unit.lines) and result[2] == unit.link.name
-  claim result[3] == percent(unit.model.failure_probability(min(winner, update.patch_bytes)))
-  claim result[4] == seconds(unit.model.update_micros(update, winner))
+  claim result[3] == percent(unit.model.failure_probability(sent_bytes))
+  claim result[4] == seconds(unit.model.update_micros(tuned.update, tuned.winner))
   claim result[5] == signed_decimal(fastest)
-  claim result[6] == seconds(unit.model.update_micros(update, fastest))
+  claim result[6] == seconds(unit.model.update_micros(tuned.update, fastest))
 
-  best = search.winner_for_model(unit.model, update)
+  best = search.winner_for_model(unit.model, tuned.update)
   [
     printf.replace_control_chars(unit.name),
     "{unit.lines}",
     unit.link.name,
-    percent(unit.model.failure_probability(min(winner, update.patch_bytes))),
-    seconds(unit.model.update_micros(update, winner)),
+    percent(unit.model.failure_probability(tuned.update.longest_chunk(tuned.winner))),
+    seconds(unit.model.update_micros(tuned.update, tuned.winner)),
     "{best}",
-    seconds(unit.model.update_micros(update, best)),
+    seconds(unit.model.update_micros(tuned.update, best)),
   ]
 }
 
-// The sort is stable, so equals stay in order of name.
-fn slowest_first(units: [Unit], update: Update, winner: Positive) -> List<Unit> {
-  claim is_permutation(result, units)
-  claim every at in 1..result.size {
-    result[at - 1].model.update_micros(update, winner)
-      >= result[at].model.update_micros(update, winner)
-  }
-
-  // No unit is slower than the first, so its time is the slowest time in the winner's row and line.
-  claim every unit in units {
-    unit.model.update_micros(update, winner) <= result[0].model.update_micros(update, winner)
-  }
-
-  units.sorted_by(unit => -unit.model.update_micros(update, winner))
-}
-
-fn unit_rows(ranked: [Unit], update: Update, winner: Positive) -> List<List<Text>> {
-  // Below the headings, there's a row for each unit, in order.
-  claim result.size == 1 + ranked.size
-  claim every at in 1..result.size { result[at] == unit_row(ranked[at - 1], update, winner) }
+fn unit_rows(tuned: Tuning) -> List<List<Text>> {
+  // Below the headings, there's a row for each unit, slowest first.
+  claim result.size == 1 + tuned.ranked.size
+  claim every at in 1..result.size { result[at] == unit_row(tuned, tuned.ranked[at - 1]) }
 
   var rows: List<List<Text>> = [
     ["unit", "lines", "link", "P(lost)", "time", "best bytes", "best time"],
   ]
 
-  for unit in ranked { rows.push(unit_row(unit, update, winner)) }
+  for unit in tuned.ranked { rows.push(unit_row(tuned, unit)) }
   rows
+}
+
+// Only a fleet has this table, and the blank line below it.
+fn unit_table(tuned: Tuning) -> Text {
+  claim if tuned.units.is_empty() {
+    result.is_empty()
+  } else {
+    result == aligned(unit_rows(tuned)).bytes + "\n"
+  }
+
+  if tuned.is_fleet() { "{aligned(unit_rows(tuned))}\n" } else { "" }
 }
 
 fn fleet_winner_line(times: Times, device: Device, winner: Positive) -> Text {
@@ -101,26 +97,6 @@ fn fleet_winner_line(times: Times, device: Device, winner: Positive) -> Text {
   mean = seconds(times.mean)
   slowest = seconds(times.slowest)
   "winner: {winner} bytes ({pages}), mean time {mean}, slowest time {slowest}\n"
-}
-
-fn fleet_tables(units: [Unit], update: Update, winner: Positive) -> Text {
-  proved require winner % update.device.page_bytes == 0
-
-  // Both tables and the winner's line are for the same units and the same winner.
-  spec in_order = slowest_first(units, update, winner)
-  claim result == concat([
-    aligned(fleet_rows(units, update, winner)),
-    "\n",
-    aligned(unit_rows(in_order, update, winner)),
-    "\n",
-    fleet_winner_line(fleet.times(units, update, winner), update.device, winner),
-  ])
-
-  candidates = aligned(fleet_rows(units, update, winner))
-  ranked = slowest_first(units, update, winner)
-  by_unit = aligned(unit_rows(ranked, update, winner))
-  verdict = fleet_winner_line(fleet.times(units, update, winner), update.device, winner)
-  "{candidates}\n{by_unit}\n{verdict}"
 }
 
 // The two lines on the size that's in use today, if it was given.
@@ -186,82 +162,8 @@ fn unit_warnings(units: [Unit], sent_bytes: Positive) -> List<Text> {
   found
 }
 
-// The device's fit, which counts as settled only if its units' fits are too.
-fn overall_fit(fit: Fit, units: [Unit]) -> Fit {
-  Fit { ..fit, is_settled: fit.is_settled and units.all(unit => unit.is_settled) }
-}
-
-// The unit that the goal picks out, if it picks one. That's the first in the table.
-fn deciding_unit(units: [Unit], goal: Goal, update: Update, winner: Positive) -> Unit? {
-  claim (result is not none) == (goal == :slowest)
-  claim if result is some(unit) { identical(unit, slowest_first(units, update, winner)[0]) }
-
-  if goal == :slowest { slowest_first(units, update, winner)[0] } else { none }
-}
+fn may_be_unlucky(unit: Unit) -> Bool { unit.link == :own and unit.lines < min_trusted_lines }
 
 fn luck_warning(lines: Int) -> Text {
   "the slowest unit has only {lines} link lines, so the winner may follow its luck"
-}
-
-// The reasons to doubt a fleet's winner.
-fn fleet_warnings(
-  samples: Samples,
-  fit: Fit,
-  units: [Unit],
-  sent_bytes: Positive,
-  decider: Unit?,
-) -> List<Text> {
-  claim (fit.is_settled and every unit in units { unit.is_settled }) or result.has(unsettled)
-  claim names_odd_lines(result, samples)
-
-  // The device's own warnings come first, and one of luck comes last.
-  spec overall = overall_fit(fit, units)
-  spec others = warnings(samples, overall, sent_bytes) + unit_warnings(units, sent_bytes)
-  claim warnings(samples, overall, sent_bytes) returns _
-  claim if decider is some(unit) and unit.link == :own and unit.lines < 100 {
-    identical(result, others + [luck_warning(unit.lines)])
-  } else {
-    identical(result, others)
-  }
-
-  var found =
-    warnings(samples, overall_fit(fit, units), sent_bytes) + unit_warnings(units, sent_bytes)
-  if decider is some(unit) and unit.link == :own and unit.lines < min_trusted_lines {
-    found.push(luck_warning(unit.lines))
-  }
-
-  found
-}
-
-// Returns a device's parameters, its candidates, its units, the winner, and any advice and
-// warnings.
-fn fleet_tuning(
-  samples: Samples,
-  fit: Fit,
-  update: Update,
-  goal: Goal,
-  current: Positive?,
-) -> Text {
-  proved require fit.model.is_sound()
-
-  // All that follows the fit is for the device's units, and the size that the search found.
-  spec all = fleet.units_of(samples, fit.model)
-  spec best = search.winner_for_fleet(all, goal, update)
-  spec picked = deciding_unit(all, goal, update, best)
-  claim result == concat([
-    parameters(fit),
-    "\n",
-    fleet_tables(all, update, best),
-    fleet_current_lines(all, goal, update, best, current),
-    warning_lines(fleet_warnings(samples, fit, all, min(best, update.patch_bytes), picked)),
-  ])
-
-  units = fleet.units_of(samples, fit.model)
-  winner = search.winner_for_fleet(units, goal, update)
-  tables = fleet_tables(units, update, winner)
-  comparison = fleet_current_lines(units, goal, update, winner, current)
-  decider = deciding_unit(units, goal, update, winner)
-  doubts =
-    warning_lines(fleet_warnings(samples, fit, units, min(winner, update.patch_bytes), decider))
-  "{parameters(fit)}\n{tables}{comparison}{doubts}"
 }

@@ -127,9 +127,12 @@ proof fn same_counts(a: Logs, b: Logs) {
   claim line_counts(a) == line_counts(b)
 }
 
-proof fn same_warnings(a: Samples, b: Samples, fit: Fit, sent_bytes: Positive) {
+proof fn same_device_warnings(a: Samples, b: Samples, is_settled: Bool, sent_bytes: Positive) {
   require a == b
-  claim identical(warnings(a, fit, sent_bytes), warnings(b, fit, sent_bytes))
+  claim if device_warnings(a, is_settled, sent_bytes) returns x
+      and device_warnings(b, is_settled, sent_bytes) returns y {
+    identical(x, y)
+  }
 
   odd_lines.same_stall(a.erases, b.erases)
   odd_lines.same_stall(a.writes, b.writes)
@@ -137,56 +140,22 @@ proof fn same_warnings(a: Samples, b: Samples, fit: Fit, sent_bytes: Positive) {
   link_coverage.same_coverage(a.transfers, b.transfers)
 }
 
-proof fn same_tuning(a: Samples, b: Samples, fit: Fit, update: Update, current: Positive?) {
-  require a == b, fit.model.is_sound()
-  claim if tuning(a, fit, update, current) returns x and tuning(b, fit, update, current) returns y {
-    x == y
-  }
-
-  prove every sent_bytes: Positive {
-    identical(warnings(a, fit, sent_bytes), warnings(b, fit, sent_bytes))
-  } by {
-    same_warnings(a, b, fit, sent_bytes)
-  }
-}
-
-proof fn same_fleet_warnings(
-  a: Samples,
-  b: Samples,
-  fit: Fit,
-  units: [Unit],
-  sent_bytes: Positive,
-  decider: Unit?,
-) {
+// Equal tallies give the same warnings, whatever order they were made in.
+proof fn same_warnings(a: Samples, b: Samples, tuned: Tuning) {
   require a == b
-  claim if fleet_warnings(a, fit, units, sent_bytes, decider) returns x
-      and fleet_warnings(b, fit, units, sent_bytes, decider) returns y {
-    identical(x, y)
-  }
+  claim if all_warnings(a, tuned) returns x and all_warnings(b, tuned) returns y { identical(x, y) }
 
-  same_warnings(a, b, overall_fit(fit, units), sent_bytes)
+  is_settled = tuned.fit.is_settled and every unit in tuned.units { unit.is_settled }
+  same_device_warnings(a, b, is_settled, min(tuned.winner, tuned.update.patch_bytes))
 }
 
-proof fn same_fleet_tuning(
-  a: Samples,
-  b: Samples,
-  fit: Fit,
-  update: Update,
-  goal: Goal,
-  current: Positive?,
-) {
-  require a == b, fit.model.is_sound()
-  claim if fleet_tuning(a, fit, update, goal, current) returns x
-      and fleet_tuning(b, fit, update, goal, current) returns y {
+proof fn same_text(a: Samples, b: Samples, tuned: Tuning, current: Positive?) {
+  require a == b
+  claim if tuning_text(a, tuned, current) returns x and tuning_text(b, tuned, current) returns y {
     x == y
   }
 
-  fleet.same_units(a, b, fit.model)
-  if fleet.units_of(a, fit.model) returns units
-      and search.winner_for_fleet(units, goal, update) returns winner
-      and deciding_unit(units, goal, update, winner) returns decider {
-    same_fleet_warnings(a, b, fit, units, min(winner, update.patch_bytes), decider)
-  }
+  same_warnings(a, b, tuned)
 }
 
 proof fn same_outcome(a: Logs, b: Logs, name: Text, device: Device, request: Request) {
@@ -199,11 +168,10 @@ proof fn same_outcome(a: Logs, b: Logs, name: Text, device: Device, request: Req
   same_samples(a, b, name)
   own_a = a.samples.get(name) else Samples {}
   own_b = b.samples.get(name) else Samples {}
-  objective.same_objective(own_a, own_b)
-  if Objective(own_a) returns whole and descent.fit(whole) returns fit {
-    update = Update { device, patch_bytes: request.patch_bytes }
-    same_tuning(own_a, own_b, fit, update, request.current_bytes)
-    same_fleet_tuning(own_a, own_b, fit, update, request.goal, request.current_bytes)
+  update = Update { device, patch_bytes: request.patch_bytes }
+  tuning.same_tuning(own_a, own_b, update, request.goal)
+  if tuning.tune(own_a, update, request.goal) returns tuned {
+    same_text(own_a, own_b, tuned, request.current_bytes)
   }
 }
 

@@ -13,10 +13,10 @@ import ./link_coverage { LinkCoverage }
 import ./log_rules { Kind }
 import ./logs { Logs, Rejection, Samples, Tally }
 import ./model { ExpectedMicros, Line, Model, Probability, Update }
-import ./objective { Objective }
 import ./odd_lines
 import ./request { Request }
 import ./search
+import ./tuning { Tuning }
 
 pub fn line_counts(read: Logs) -> Text {
   rejected = Rejection.all.sum(reason => read.rejected(reason))
@@ -184,14 +184,14 @@ spec fn names_odd_lines(found: [Text], samples: Samples) -> Bool {
   not (0 < odd_lines.lines_at_other_lengths(samples.transfers) < 30) or found.has(few_link_lines)
 }
 
-// The reasons to doubt a winner, whose longest chunk holds `sent_bytes`.
-fn warnings(samples: Samples, fit: Fit, sent_bytes: Positive) -> List<Text> {
-  claim fit.is_settled or result.has(unsettled)
+// Those that go by all the device's lines, for a winner whose longest chunk holds `sent_bytes`.
+fn device_warnings(samples: Samples, is_settled: Bool, sent_bytes: Positive) -> List<Text> {
+  claim is_settled or result.has(unsettled)
   claim names_odd_lines(result, samples)
 
   Samples { erases, writes, transfers, units: _ } = samples
   var found = List<Text>()
-  if not fit.is_settled { found.push(unsettled) }
+  if not is_settled { found.push(unsettled) }
   for (kind, lengths) in [
     ("erase", erases.size),
     ("write", writes.size),
@@ -219,6 +219,36 @@ fn warnings(samples: Samples, fit: Fit, sent_bytes: Positive) -> List<Text> {
   found
 }
 
+// The reasons to doubt a winner, in the order that they're printed.
+fn all_warnings(samples: Samples, tuned: Tuning) -> List<Text> {
+  spec are_all_settled = tuned.fit.is_settled and every unit in tuned.units { unit.is_settled }
+  claim are_all_settled or result.has(unsettled)
+  claim names_odd_lines(result, samples)
+
+  // The device's own warnings come first, and one of luck comes last.
+  spec sent = min(tuned.winner, tuned.update.patch_bytes)
+  spec others = device_warnings(samples, are_all_settled, sent) + unit_warnings(tuned.units, sent)
+  claim device_warnings(samples, are_all_settled, sent) returns _
+  claim if tuned.goal == :slowest
+      and tuned.ranked.first() is some(unit)
+      and unit.link == :own
+      and unit.lines < 100 {
+    identical(result, others + [luck_warning(unit.lines)])
+  } else {
+    identical(result, others)
+  }
+
+  is_settled = tuned.fit.is_settled and tuned.units.all(unit => unit.is_settled)
+  sent_bytes = tuned.update.longest_chunk(tuned.winner)
+  var found =
+    device_warnings(samples, is_settled, sent_bytes) + unit_warnings(tuned.units, sent_bytes)
+  if tuned.goal == :slowest and tuned.ranked.first() is some(slowest) and may_be_unlucky(slowest) {
+    found.push(luck_warning(slowest.lines))
+  }
+
+  found
+}
+
 fn warning_lines(found: [Text]) -> Text {
   claim result == found.flat_map(warning => "warning: {warning}\n".bytes)
 
@@ -232,28 +262,55 @@ pub fn heading(name: Str, device: Device) -> Text {
   "\ndevice {printf.replace_control_chars(name)}: {sizes}\n"
 }
 
-// Returns a device's parameters, its candidates, the winner, and any advice and warnings.
-fn tuning(samples: Samples, fit: Fit, update: Update, current: Positive?) -> Text {
-  proved require fit.model.is_sound()
-
-  // The starred row and the winner's line both have the size that the search found.
-  spec fastest = search.winner_for_model(fit.model, update)
+// Returns a device's parameters, its tables, the winner, and any advice and warnings.
+fn tuning_text(samples: Samples, tuned: Tuning, current: Positive?) -> Text {
+  // Every part is for the same winner, and only its own two lines depend on the current size.
   claim result == concat([
-    parameters(fit),
+    parameters(tuned.fit),
     "\n",
-    aligned(candidate_rows(fit.model, update, fastest)),
+    aligned(
+      if tuned.units.is_empty() {
+        candidate_rows(tuned.fit.model, tuned.update, tuned.winner)
+      } else {
+        fleet_rows(tuned.units, tuned.update, tuned.winner)
+      }
+    ),
     "\n",
-    winner_line(fit.model, update, fastest),
-    current_lines(fit.model, update, fastest, current),
-    warning_lines(warnings(samples, fit, min(fastest, update.patch_bytes))),
+    unit_table(tuned),
+    if tuned.units.is_empty() {
+      winner_line(tuned.fit.model, tuned.update, tuned.winner)
+    } else {
+      fleet_winner_line(
+        fleet.times(tuned.units, tuned.update, tuned.winner),
+        tuned.update.device,
+        tuned.winner,
+      )
+    },
+    if tuned.units.is_empty() {
+      current_lines(tuned.fit.model, tuned.update, tuned.winner, current)
+    } else {
+      fleet_current_lines(tuned.units, tuned.goal, tuned.update, tuned.winner, current)
+    },
+    warning_lines(all_warnings(samples, tuned)),
   ])
 
-  winner = search.winner_for_model(fit.model, update)
-  candidates = aligned(candidate_rows(fit.model, update, winner))
-  verdict = winner_line(fit.model, update, winner)
-  comparison = current_lines(fit.model, update, winner, current)
-  doubts = warning_lines(warnings(samples, fit, min(winner, update.patch_bytes)))
-  "{parameters(fit)}\n{candidates}\n{verdict}{comparison}{doubts}"
+  Tuning { update, goal, fit, units, winner, .. } = tuned
+  (rows, verdict, comparison) = if tuned.is_fleet() {
+    (
+      fleet_rows(units, update, winner),
+      fleet_winner_line(fleet.times(units, update, winner), update.device, winner),
+      fleet_current_lines(units, goal, update, winner, current),
+    )
+  } else {
+    (
+      candidate_rows(fit.model, update, winner),
+      winner_line(fit.model, update, winner),
+      current_lines(fit.model, update, winner, current),
+    )
+  }
+
+  doubts = warning_lines(all_warnings(samples, tuned))
+  "{parameters(fit)}\n{aligned(rows)}\n{unit_table(tuned)}{verdict}{comparison}{doubts}"
 }
 
 // What's printed below a device's heading.
@@ -275,28 +332,17 @@ pub fn outcome(
     asked = Update { device, patch_bytes: request.patch_bytes }
     by_name.get(name) is some(own)
       and result.text
-        == if own.units.is_empty() {
-          tuning(own, descent.fit(Objective(own)), asked, request.current_bytes)
-        } else {
-          fleet_tuning(own, descent.fit(Objective(own)), asked, request.goal, request.current_bytes)
-        }
+        == tuning_text(own, tuning.tune(own, asked, request.goal), request.current_bytes)
   }
 
   samples = by_name.get(name) else Samples {}
-  whole = Objective(samples) catch kind {
+  update = Update { device, patch_bytes: request.patch_bytes }
+  tuned = tuning.tune(samples, update, request.goal) catch kind {
     text = "not tuned: the logs have no usable {kind.name} line for it\n"
     return Outcome { text, is_tuned: false }
   }
 
-  fit = descent.fit(whole)
-  update = Update { device, patch_bytes: request.patch_bytes }
-  text = if samples.units.is_empty() {
-    tuning(samples, fit, update, request.current_bytes)
-  } else {
-    fleet_tuning(samples, fit, update, request.goal, request.current_bytes)
-  }
-
-  Outcome { text, is_tuned: true }
+  Outcome { text: tuning_text(samples, tuned, request.current_bytes), is_tuned: true }
 }
 
 pub spec fn sections(

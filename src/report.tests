@@ -18,10 +18,20 @@ fn samples_with(transfers: [(Int, Int, Int)]) -> Samples {
   Samples { erases: times, writes: times, transfers: tallies(transfers) }
 }
 
+// A tuning whose only candidate, and so whose winner, is `bytes`.
+fn tuned_to(bytes: Positive, pooled: Fit = fit, take units: List<Unit> = []) -> Tuning {
+  device = Device { page_bytes: bytes, buffer_bytes: bytes, bits_per_second: 8000, ack_micros: 0 }
+  Tuning(pooled, units, Update { device, patch_bytes: bytes }, :mean)
+}
+
+fn warnings_at(samples: Samples, winner: Positive) -> List<Text> {
+  all_warnings(samples, tuned_to(winner))
+}
+
 test "the parameters, each candidate and the winner" {
   device = Device { page_bytes: 100, buffer_bytes: 350, bits_per_second: 8000, ack_micros: 400_000 }
-  update = Update { device, patch_bytes: 600 }
-  expect tuning(samples_with([(100, 30, 1), (300, 30, 5)]), fit, update, none) == """
+  tuned = Tuning(fit, [], Update { device, patch_bytes: 600 }, :mean)
+  expect tuning_text(samples_with([(100, 30, 1), (300, 30, 5)]), tuned, none) == """
     fit:   4 steps, loss 2.5 -> 2.25
     erase: 500 us + 2000 us per page
     write: 100 us + 4 us per byte
@@ -58,7 +68,8 @@ test "the one starred row is the fastest, and the winner's line repeats it" (
   hazard = Line { fixed: 0.1, slope: F64(flakiness) / 10_000.0 }
   values = [500.0, 2000.0, 100.0, 4.0, hazard.fixed, hazard.slope]
   fitted = Fit { ..fit, model: Model { ..fit.model, hazard } }
-  text = tuning(samples_with([(100, 9, 1)]), fitted, Update { device, patch_bytes }, none)
+  tuned = Tuning(fitted, [], Update { device, patch_bytes }, :mean)
+  text = tuning_text(samples_with([(100, 9, 1)]), tuned, none)
   section = Section(text)
 
   sizes = List.filled_by(buffer_bytes / page_bytes, i => (i + 1) * page_bytes)
@@ -82,16 +93,15 @@ test "the one starred row is the fastest, and the winner's line repeats it" (
 
 test "each reason to doubt a winner" {
   varied = samples_with([(100, 30, 1), (300, 30, 5)])
-  expect warnings(varied, fit, each(100, 300)).is_empty()
-  expect warnings(varied, fit, 301) == ["the winner is longer than any chunk in the link lines"]
-  expect warnings(varied, fit, 99) == ["the winner is shorter than any chunk in the link lines"]
-  expect warnings(varied, Fit { ..fit, is_settled: false }, 100)
+  expect warnings_at(varied, each(100, 300)).is_empty()
+  expect warnings_at(varied, 301) == ["the winner is longer than any chunk in the link lines"]
+  expect warnings_at(varied, 99) == ["the winner is shorter than any chunk in the link lines"]
+  expect all_warnings(varied, tuned_to(100, Fit { ..fit, is_settled: false }))
     == ["the fit was still improving when its steps ran out"]
-  expect warnings(samples_with([(100, 9, 1)]), fit, 100)
+  expect warnings_at(samples_with([(100, 9, 1)]), 100)
     == ["the link lines have one length, so no fixed part was fitted"]
-  expect warnings(samples_with([(1, 30, 0), (3, 30, 0)]), fit, 2) == ["no logged chunk was lost"]
-  expect warnings(samples_with([(1, 30, 30), (3, 30, 30)]), fit, 2)
-    == ["every logged chunk was lost"]
+  expect warnings_at(samples_with([(1, 30, 0), (3, 30, 0)]), 2) == ["no logged chunk was lost"]
+  expect warnings_at(samples_with([(1, 30, 30), (3, 30, 30)]), 2) == ["every logged chunk was lost"]
 }
 
 type LinkLines = Int where 1 <= it <= 32
@@ -102,7 +112,7 @@ test "there's a warning whenever fewer than 30 link lines decide the slope" (
   sent_bytes: Small,
 ) {
   rows = List.filled_by(counts.size, i => (100 * (i + 1), Int(counts[i]), counts[i] / 2))
-  found = warnings(samples_with(rows), fit, sent_bytes)
+  found = warnings_at(samples_with(rows), sent_bytes)
   others = counts.sorted()[..counts.size - 1].sum()
   expect others >= 30 or not found.is_empty()
   expect (found.last() == "apart from the commonest length, there are fewer than 30 link lines")
@@ -112,7 +122,7 @@ test "there's a warning whenever fewer than 30 link lines decide the slope" (
 test "the warnings of odd lines follow the others" {
   stalled = Map<Positive, Tally>.of_pairs([(1, Tally { count: 2, total: 12, longest: 11 })])
   samples = Samples { ..samples_with([(1, 1, 0), (2, 1, 0)]), writes: stalled }
-  expect warnings(samples, fit, 3) == [
+  expect warnings_at(samples, 3) == [
     "the write lines have one length, so no fixed part was fitted",
     "no logged chunk was lost",
     "the winner is longer than any chunk in the link lines",
@@ -126,19 +136,16 @@ test "a unit's fit that didn't settle gets the warning, once" {
   samples = samples_with(rows)
   settled = Unit("soil/1", tallies(rows), fit.model)
   cut_short = Unit("soil/2", tallies(rows), fit.model, max_steps: 1)
-  expect fleet_warnings(samples, fit, [settled], 100, none).is_empty()
-  expect fleet_warnings(samples, Fit { ..fit, is_settled: false }, [settled], 100, none)
+  expect all_warnings(samples, tuned_to(100, fit, [settled])).is_empty()
+  expect all_warnings(samples, tuned_to(100, Fit { ..fit, is_settled: false }, [settled]))
     == [unsettled]
   pooled = Fit { ..fit, is_settled: each(true, false) }
-  expect fleet_warnings(samples, pooled, [settled, cut_short], 100, none) == [unsettled]
+  expect all_warnings(samples, tuned_to(100, pooled, [settled, cut_short])) == [unsettled]
 }
 
 test "a unit's name is printed as safely as a device's" {
-  device = Device { page_bytes: 100, buffer_bytes: 100, bits_per_second: 8000, ack_micros: 0 }
   unit = Unit("soil/{each("\u{1b}", "\u{202e}", "\u{200e}")}1", tallies([(1, 1, 0)]), fit.model)
-  expect aligned(unit_rows([unit], Update { device, patch_bytes: 100 }, 100))
-    .lines()[1]
-    .starts_with("soil/\u{fffd}1 ")
+  expect aligned(unit_rows(tuned_to(100, fit, [unit]))).lines()[1].starts_with("soil/\u{fffd}1 ")
 }
 
 // The claims speak of times that aren't finite, and this ties those to what's printed.
