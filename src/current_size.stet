@@ -2,38 +2,17 @@
 
 part of report
 
-// If the current size has a row, its line shows that row's time.
-pub proof fn current_line_repeats_its_row(
-  fitted: Model,
-  update: Update,
-  winner: Positive,
-  pages: Positive,
-  current: Positive,
-) {
-  require fitted.is_sound(),
-    advice.can_use(update.device, winner),
-    current == pages * update.device.page_bytes
-  claim if candidate_row(fitted, update, pages, winner) returns row
-      and current_lines(fitted, update, winner, current) returns lines {
-    start = "current: ".bytes + row[1] + " bytes, expected time " + row[3] + "\n"
-    lines.bytes[..start.size] == start
-  }
-}
+// If the current size has a row, its line shows that row's time, or for a fleet both its times.
+pub proof fn current_line_repeats_its_row(tuned: Tuning, pages: Positive, current: Positive) {
+  require current == pages * tuned.update.device.page_bytes
+  claim if candidate_row(tuned, pages) returns row and current_lines(tuned, current) returns lines {
+    times = if tuned.units.is_empty() {
+      "expected time ".bytes + row[3]
+    } else {
+      "mean time ".bytes + row[2] + ", slowest time " + row[3]
+    }
 
-// A fleet's shows both of that row's times.
-pub proof fn fleet_current_line_repeats_its_row(
-  units: [Unit],
-  goal: Goal,
-  update: Update,
-  winner: Positive,
-  pages: Positive,
-  current: Positive,
-) {
-  require advice.can_use(update.device, winner), current == pages * update.device.page_bytes
-  claim if fleet_row(units, update, pages, winner) returns row
-      and fleet_current_lines(units, goal, update, winner, current) returns lines {
-    start =
-      "current: ".bytes + row[1] + " bytes, mean time " + row[2] + ", slowest time " + row[3] + "\n"
+    start = "current: ".bytes + row[1] + " bytes, " + times + "\n"
     lines.bytes[..start.size] == start
   }
 }

@@ -16,7 +16,7 @@ import ./model { ExpectedMicros, Line, Model, Probability, Update }
 import ./odd_lines
 import ./request { Request }
 import ./search
-import ./tuning { Tuning }
+import ./tuning { Forecast, Tuning }
 
 pub fn line_counts(read: Logs) -> Text {
   rejected = Rejection.all.sum(reason => read.rejected(reason))
@@ -39,43 +39,63 @@ fn parameters(fit: Fit) -> Text {
     """
 }
 
-fn candidate_row(fitted: Model, update: Update, pages: Positive, winner: Positive) -> List<Text> {
-  proved require fitted.is_sound()
+// A device's report and a fleet's differ only in the next three functions, and the table of units.
 
+fn candidate_headings(tuned: Tuning) -> List<Text> {
+  if tuned.is_fleet() { return ["pages", "bytes", "mean time", "slowest time"] }
+  ["pages", "bytes", "P(lost)", "expected time"]
+}
+
+// The two cells that follow a size in its row.
+fn forecast_cells(forecast: Forecast) -> (Text, Text) {
+  claim match forecast {
+    :device(lost, micros) => result.0 == percent(lost) and result.1 == seconds(micros)
+    :fleet(times) => result.0 == seconds(times.mean) and result.1 == seconds(times.slowest)
+  }
+
+  match forecast {
+    :device(lost, micros) => (percent(lost), seconds(micros))
+    :fleet(times) => (seconds(times.mean), seconds(times.slowest))
+  }
+}
+
+// The words that follow a size in the winner's line, or the current size's.
+fn forecast_words(forecast: Forecast) -> Text {
+  claim match forecast {
+    :device(_, micros) => result == "expected time ".bytes + seconds(micros)
+    :fleet(times) => result
+      == "mean time ".bytes + seconds(times.mean) + ", slowest time " + seconds(times.slowest)
+  }
+
+  match forecast {
+    :device(_, micros) => "expected time {seconds(micros)}"
+    :fleet(times) => "mean time {seconds(times.mean)}, slowest time {seconds(times.slowest)}"
+  }
+}
+
+fn candidate_row(tuned: Tuning, pages: Positive) -> List<Text> {
   // A row has its own size's figures, and a star only if that size is the winner.
-  spec size = pages * update.device.page_bytes
-  claim result.size == if size == winner { 5 } else { 4 }
+  spec size = pages * tuned.update.device.page_bytes
+  spec cells = forecast_cells(tuned.forecast(size))
+  claim result.size == if size == tuned.winner { 5 } else { 4 }
   claim result[0] == signed_decimal(pages) and result[1] == signed_decimal(size)
-  claim result[2] == percent(fitted.failure_probability(min(size, update.patch_bytes)))
-  claim result[3] == seconds(fitted.update_micros(update, size))
-  claim if size == winner { result[4] == "*" }
+  claim result[2] == cells.0 and result[3] == cells.1
+  claim if size == tuned.winner { result[4] == "*" }
 
-  bytes = pages * update.device.page_bytes
-  var row: List<Text> = [
-    "{pages}",
-    "{bytes}",
-    percent(fitted.failure_probability(min(bytes, update.patch_bytes))),
-    seconds(fitted.update_micros(update, bytes)),
-  ]
-
-  if bytes == winner { row.push("*") }
+  bytes = pages * tuned.update.device.page_bytes
+  (left, right) = forecast_cells(tuned.forecast(bytes))
+  var row: List<Text> = ["{pages}", "{bytes}", left, right]
+  if bytes == tuned.winner { row.push("*") }
   row
 }
 
-fn candidate_rows(fitted: Model, update: Update, winner: Positive) -> List<List<Text>> {
-  proved require fitted.is_sound()
-
+fn candidate_rows(tuned: Tuning) -> List<List<Text>> {
   // Below the headings, there's a row for each candidate, in order.
-  claim result.size == 1 + search.max_pages(update)
-  claim every pages in 1..result.size {
-    result[pages] == candidate_row(fitted, update, pages, winner)
-  }
+  claim result.size == 1 + search.max_pages(tuned.update)
+  claim every pages in 1..result.size { result[pages] == candidate_row(tuned, pages) }
 
-  var rows: List<List<Text>> = [["pages", "bytes", "P(lost)", "expected time"]]
-  for done in 0..search.max_pages(update) {
-    rows.push(candidate_row(fitted, update, done + 1, winner))
-  }
-
+  var rows: List<List<Text>> = [candidate_headings(tuned)]
+  for done in 0..search.max_pages(tuned.update) { rows.push(candidate_row(tuned, done + 1)) }
   rows
 }
 
@@ -84,20 +104,19 @@ fn aligned(rows: [List<Text>]) -> Text {
   unicode.format_table(rows, List.filled(rows[0].size, unicode.Align.right))
 }
 
-fn winner_line(fitted: Model, update: Update, winner: Positive) -> Text {
-  proved require fitted.is_sound() and winner % update.device.page_bytes == 0
+fn winner_line(tuned: Tuning) -> Text {
   claim result
     == "winner: ".bytes
-      + signed_decimal(winner)
+      + signed_decimal(tuned.winner)
       + " bytes ("
-      + (winner / update.device.page_bytes).with_noun("page", "pages")
-      + "), expected time "
-      + seconds(fitted.update_micros(update, winner))
+      + (tuned.winner / tuned.update.device.page_bytes).with_noun("page", "pages")
+      + "), "
+      + forecast_words(tuned.forecast(tuned.winner))
       + "\n"
 
-  pages = update.device.pages_for(winner).with_noun("page", "pages")
-  time = seconds(fitted.update_micros(update, winner))
-  "winner: {winner} bytes ({pages}), expected time {time}\n"
+  pages = tuned.update.device.pages_for(tuned.winner).with_noun("page", "pages")
+  times = forecast_words(tuned.forecast(tuned.winner))
+  "winner: {tuned.winner} bytes ({pages}), {times}\n"
 }
 
 fn advice_line(device: Device, winner: Choice, current: Choice) -> Text {
@@ -134,32 +153,32 @@ fn advice_line(device: Device, winner: Choice, current: Choice) -> Text {
 }
 
 // The two lines on the size that's in use today, if it was given.
-fn current_lines(fitted: Model, update: Update, winner: Positive, current: Positive?) -> Text {
-  proved require fitted.is_sound() and advice.can_use(update.device, winner)
-
-  // The time is the one that a row for that size has, and the advice goes by it before rounding.
+fn current_lines(tuned: Tuning, current: Positive?) -> Text {
+  // The times are those that a row for that size has, and the advice goes by them before rounding.
   claim if current is some(size) {
-    micros = fitted.update_micros(update, size)
-    least = fitted.update_micros(update, winner)
+    now = tuned.forecast(size)
+    least = tuned.forecast(tuned.winner).of_goal(tuned.goal)
     result
       == "current: ".bytes
         + signed_decimal(size)
-        + " bytes, expected time "
-        + seconds(micros)
+        + " bytes, "
+        + forecast_words(now)
         + "\n"
         + advice_line(
-          update.device,
-          Choice { bytes: winner, micros: least },
-          Choice { bytes: size, micros },
+          tuned.update.device,
+          Choice { bytes: tuned.winner, micros: least },
+          Choice { bytes: size, micros: now.of_goal(tuned.goal) },
         )
   } else {
     result.is_empty()
   }
 
   bytes = current else return ""
-  today = Choice { bytes, micros: fitted.update_micros(update, bytes) }
-  best = Choice { bytes: winner, micros: fitted.update_micros(update, winner) }
-  "current: {bytes} bytes, expected time {seconds(today.micros)}\n{advice_line(update.device, best, today)}"
+  forecast = tuned.forecast(bytes)
+  today = Choice { bytes, micros: forecast.of_goal(tuned.goal) }
+  best = Choice { bytes: tuned.winner, micros: tuned.forecast(tuned.winner).of_goal(tuned.goal) }
+  verdict = advice_line(tuned.update.device, best, today)
+  "current: {bytes} bytes, {forecast_words(forecast)}\n{verdict}"
 }
 
 const unsettled = "the fit was still improving when its steps ran out"
@@ -268,49 +287,18 @@ fn tuning_text(samples: Samples, tuned: Tuning, current: Positive?) -> Text {
   claim result == concat([
     parameters(tuned.fit),
     "\n",
-    aligned(
-      if tuned.units.is_empty() {
-        candidate_rows(tuned.fit.model, tuned.update, tuned.winner)
-      } else {
-        fleet_rows(tuned.units, tuned.update, tuned.winner)
-      }
-    ),
+    aligned(candidate_rows(tuned)),
     "\n",
     unit_table(tuned),
-    if tuned.units.is_empty() {
-      winner_line(tuned.fit.model, tuned.update, tuned.winner)
-    } else {
-      fleet_winner_line(
-        fleet.times(tuned.units, tuned.update, tuned.winner),
-        tuned.update.device,
-        tuned.winner,
-      )
-    },
-    if tuned.units.is_empty() {
-      current_lines(tuned.fit.model, tuned.update, tuned.winner, current)
-    } else {
-      fleet_current_lines(tuned.units, tuned.goal, tuned.update, tuned.winner, current)
-    },
+    winner_line(tuned),
+    current_lines(tuned, current),
     warning_lines(all_warnings(samples, tuned)),
   ])
 
-  Tuning { update, goal, fit, units, winner, .. } = tuned
-  (rows, verdict, comparison) = if tuned.is_fleet() {
-    (
-      fleet_rows(units, update, winner),
-      fleet_winner_line(fleet.times(units, update, winner), update.device, winner),
-      fleet_current_lines(units, goal, update, winner, current),
-    )
-  } else {
-    (
-      candidate_rows(fit.model, update, winner),
-      winner_line(fit.model, update, winner),
-      current_lines(fit.model, update, winner, current),
-    )
-  }
-
+  tables = "{aligned(candidate_rows(tuned))}\n{unit_table(tuned)}"
+  verdict = winner_line(tuned) + current_lines(tuned, current)
   doubts = warning_lines(all_warnings(samples, tuned))
-  "{parameters(fit)}\n{aligned(rows)}\n{unit_table(tuned)}{verdict}{comparison}{doubts}"
+  "{parameters(tuned.fit)}\n{tables}{verdict}{doubts}"
 }
 
 // What's printed below a device's heading.

@@ -3,9 +3,9 @@
 import ./advice
 import ./descent { Fit }
 import ./devices { Positive }
-import ./fleet { Goal, Unit }
+import ./fleet { Goal, Times, Unit }
 import ./logs { Samples }
-import ./model { Update }
+import ./model { ExpectedMicros, Probability, Update }
 import ./objective { Objective }
 import ./search
 
@@ -62,6 +62,35 @@ pub fn Tuning.new(fit: Fit, take units: List<Unit>, update: Update, goal: Goal) 
 }
 
 pub fn Tuning.is_fleet(self) -> Bool { not @units.is_empty() }
+
+// What the models predict at one chunk size.
+pub type Forecast = device(lost: Probability, micros: ExpectedMicros) | fleet(Times)
+
+pub fn Tuning.forecast(self, bytes: Positive) -> Forecast {
+  claim match result {
+    :device(lost, micros) => @units.is_empty()
+      and identical(lost, @fit.model.failure_probability(min(bytes, @update.patch_bytes)))
+      and identical(micros, @fit.model.update_micros(@update, bytes))
+    :fleet(times) => not @units.is_empty() and identical(times, fleet.times(@units, @update, bytes))
+  }
+
+  if @is_fleet() { return :fleet(fleet.times(@units, @update, bytes)) }
+  lost = @fit.model.failure_probability(@update.longest_chunk(bytes))
+  :device(lost, @fit.model.update_micros(@update, bytes))
+}
+
+// The time that a size is judged by.
+pub fn Forecast.of_goal(self, goal: Goal) -> ExpectedMicros {
+  claim match self {
+    :device(_, micros) => identical(result, micros)
+    :fleet(times) => identical(result, times.of_goal(goal))
+  }
+
+  match self {
+    :device(_, micros) => micros
+    :fleet(times) => times.of_goal(goal)
+  }
+}
 
 // Fails with the first kind of line that the device lacks.
 pub fn tune(samples: Samples, update: Update, goal: Goal) -> Tuning {
