@@ -1,5 +1,9 @@
+import ./descent { Fit }
 import ./devices { Device, Positive }
-import ./logs { Tally }
+import ./fleet { Unit }
+import ./logs { Samples, Tally }
+import ./model { Line, Model, Update }
+import ./tuning { Tuning }
 
 // Each row is a length, a number of lines and their total, which they share evenly.
 pub fn tallies(rows: [(Int, Int, Int)]) -> Map<Positive, Tally> {
@@ -9,6 +13,30 @@ pub fn tallies(rows: [(Int, Int, Int)]) -> Map<Positive, Tally> {
   }
 
   by_length
+}
+
+// These link lines, beside erases and writes that give no cause for a warning.
+pub fn samples_with(transfers: [(Int, Int, Int)]) -> Samples {
+  times = tallies([(1, 1, 1), (2, 1, 2)])
+  Samples { erases: times, writes: times, transfers: tallies(transfers) }
+}
+
+pub const sample_fit = Fit {
+  model: Model {
+    erase: Line { fixed: 500.0, slope: 2000.0 },
+    write: Line { fixed: 100.0, slope: 4.0 },
+    hazard: Line { fixed: 0.0, slope: 0.005 },
+  },
+  steps: 4,
+  first_loss: 2.5,
+  last_loss: 2.25,
+  is_settled: true,
+}
+
+// A tuning whose only candidate, and so whose winner, is `bytes`.
+pub fn tuned_to(bytes: Positive, pooled: Fit = sample_fit, take units: List<Unit> = []) -> Tuning {
+  device = Device { page_bytes: bytes, buffer_bytes: bytes, bits_per_second: 8000, ack_micros: 0 }
+  Tuning(pooled, units, Update { device, patch_bytes: bytes }, :mean)
 }
 
 pub fn is_close(a: F64, b: F64, tolerance: F64 = 1e-6) -> Bool {

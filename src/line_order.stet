@@ -127,35 +127,13 @@ proof fn same_counts(a: Logs, b: Logs) {
   claim line_counts(a) == line_counts(b)
 }
 
-proof fn same_device_warnings(a: Samples, b: Samples, is_settled: Bool, sent_bytes: Positive) {
-  require a == b
-  claim if device_warnings(a, is_settled, sent_bytes) returns x
-      and device_warnings(b, is_settled, sent_bytes) returns y {
-    identical(x, y)
-  }
-
-  odd_lines.same_stall(a.erases, b.erases)
-  odd_lines.same_stall(a.writes, b.writes)
-  odd_lines.same_other_lines(a.transfers, b.transfers)
-  link_coverage.same_coverage(a.transfers, b.transfers)
-}
-
-// Equal tallies give the same warnings, whatever order they were made in.
-proof fn same_warnings(a: Samples, b: Samples, tuned: Tuning) {
-  require a == b
-  claim if all_warnings(a, tuned) returns x and all_warnings(b, tuned) returns y { identical(x, y) }
-
-  is_settled = tuned.fit.is_settled and every unit in tuned.units { unit.is_settled }
-  same_device_warnings(a, b, is_settled, min(tuned.winner, tuned.update.patch_bytes))
-}
-
 proof fn same_text(a: Samples, b: Samples, tuned: Tuning, current: Positive?) {
   require a == b
   claim if tuning_text(a, tuned, current) returns x and tuning_text(b, tuned, current) returns y {
     x == y
   }
 
-  same_warnings(a, b, tuned)
+  warnings.same_warnings(a, b, tuned)
 }
 
 proof fn same_outcome(a: Logs, b: Logs, name: Text, device: Device, request: Request) {

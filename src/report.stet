@@ -1,6 +1,6 @@
 // The text that the tool prints.
 
-part current_size, fleet_report, line_order
+part current_size, unit_table, line_order
 
 import printf
 import unicode
@@ -8,15 +8,14 @@ import ./advice { Choice }
 import ./descent { Fit }
 import ./devices { Device, Positive }
 import ./figures { number, percent, seconds }
-import ./fleet { Goal, Times, Unit }
-import ./link_coverage { LinkCoverage }
+import ./fleet { Unit }
 import ./log_rules { Kind }
 import ./logs { Logs, Rejection, Samples, Tally }
-import ./model { ExpectedMicros, Line, Model, Probability, Update }
-import ./odd_lines
+import ./model { Line, Model, Update }
 import ./request { Request }
 import ./search
 import ./tuning { Forecast, Tuning }
+import ./warnings
 
 pub fn line_counts(read: Logs) -> Text {
   rejected = Rejection.all.sum(reason => read.rejected(reason))
@@ -181,93 +180,6 @@ fn current_lines(tuned: Tuning, current: Positive?) -> Text {
   "current: {bytes} bytes, {forecast_words(forecast)}\n{verdict}"
 }
 
-const unsettled = "the fit was still improving when its steps ran out"
-const few_link_lines = "apart from the commonest length, there are fewer than 30 link lines"
-
-fn stall_warning(kind: Str, micros: Int) -> Text {
-  "one {kind} took {micros} us, over 10 times the others of its length"
-}
-
-// Whether the longest stall of each kind, and a shortage of link lines, each have their warning.
-spec fn names_odd_lines(found: [Text], samples: Samples) -> Bool {
-  if odd_lines.longest_stall(samples.erases) is some(micros)
-      and not found.has(stall_warning("erase", micros)) {
-    return false
-  }
-
-  if odd_lines.longest_stall(samples.writes) is some(micros)
-      and not found.has(stall_warning("write", micros)) {
-    return false
-  }
-
-  not (0 < odd_lines.lines_at_other_lengths(samples.transfers) < 30) or found.has(few_link_lines)
-}
-
-// Those that go by all the device's lines, for a winner whose longest chunk holds `sent_bytes`.
-fn device_warnings(samples: Samples, is_settled: Bool, sent_bytes: Positive) -> List<Text> {
-  claim is_settled or result.has(unsettled)
-  claim names_odd_lines(result, samples)
-
-  Samples { erases, writes, transfers, units: _ } = samples
-  var found = List<Text>()
-  if not is_settled { found.push(unsettled) }
-  for (kind, lengths) in [
-    ("erase", erases.size),
-    ("write", writes.size),
-    ("link", transfers.size),
-  ] {
-    if lengths == 1 {
-      found.push("the {kind} lines have one length, so no fixed part was fitted")
-    }
-  }
-
-  link = LinkCoverage(transfers)
-  if link.is_none_lost { found.push("no logged chunk was lost") }
-  if link.is_all_lost { found.push("every logged chunk was lost") }
-  if sent_bytes > link.longest {
-    found.push("the winner is longer than any chunk in the link lines")
-  }
-
-  if sent_bytes < link.shortest {
-    found.push("the winner is shorter than any chunk in the link lines")
-  }
-
-  if odd_lines.longest_stall(erases) is some(micros) { found.push(stall_warning("erase", micros)) }
-  if odd_lines.longest_stall(writes) is some(micros) { found.push(stall_warning("write", micros)) }
-  if 1 <= odd_lines.lines_at_other_lengths(transfers) <= 29 { found.push(few_link_lines) }
-  found
-}
-
-// The reasons to doubt a winner, in the order that they're printed.
-fn all_warnings(samples: Samples, tuned: Tuning) -> List<Text> {
-  spec are_all_settled = tuned.fit.is_settled and every unit in tuned.units { unit.is_settled }
-  claim are_all_settled or result.has(unsettled)
-  claim names_odd_lines(result, samples)
-
-  // The device's own warnings come first, and one of luck comes last.
-  spec sent = min(tuned.winner, tuned.update.patch_bytes)
-  spec others = device_warnings(samples, are_all_settled, sent) + unit_warnings(tuned.units, sent)
-  claim device_warnings(samples, are_all_settled, sent) returns _
-  claim if tuned.goal == :slowest
-      and tuned.ranked.first() is some(unit)
-      and unit.link == :own
-      and unit.lines < 100 {
-    identical(result, others + [luck_warning(unit.lines)])
-  } else {
-    identical(result, others)
-  }
-
-  is_settled = tuned.fit.is_settled and tuned.units.all(unit => unit.is_settled)
-  sent_bytes = tuned.update.longest_chunk(tuned.winner)
-  var found =
-    device_warnings(samples, is_settled, sent_bytes) + unit_warnings(tuned.units, sent_bytes)
-  if tuned.goal == :slowest and tuned.ranked.first() is some(slowest) and may_be_unlucky(slowest) {
-    found.push(luck_warning(slowest.lines))
-  }
-
-  found
-}
-
 fn warning_lines(found: [Text]) -> Text {
   claim result == found.flat_map(warning => "warning: {warning}\n".bytes)
 
@@ -292,12 +204,12 @@ fn tuning_text(samples: Samples, tuned: Tuning, current: Positive?) -> Text {
     unit_table(tuned),
     winner_line(tuned),
     current_lines(tuned, current),
-    warning_lines(all_warnings(samples, tuned)),
+    warning_lines(warnings.about(samples, tuned)),
   ])
 
   tables = "{aligned(candidate_rows(tuned))}\n{unit_table(tuned)}"
   verdict = winner_line(tuned) + current_lines(tuned, current)
-  doubts = warning_lines(all_warnings(samples, tuned))
+  doubts = warning_lines(warnings.about(samples, tuned))
   "{parameters(tuned.fit)}\n{tables}{verdict}{doubts}"
 }
 

@@ -1,9 +1,6 @@
-// What's printed for a device whose link lines name units.
+// A fleet's table of units.
 
 part of report
-
-// With fewer link lines than this, a unit may be the slowest by luck.
-const min_trusted_lines = 100
 
 fn unit_row(tuned: Tuning, unit: Unit) -> List<Text> {
   // A row has its own unit's figures, at the fleet's winner and then at its own.
@@ -51,31 +48,4 @@ fn unit_table(tuned: Tuning) -> Text {
   }
 
   if tuned.is_fleet() { "{aligned(unit_rows(tuned))}\n" } else { "" }
-}
-
-// A shared unit isn't counted, since its model doesn't come from just its own lines.
-fn unit_warnings(units: [Unit], sent_bytes: Positive) -> List<Text> {
-  dead = units.count(unit => unit.link == :own and unit.coverage.is_all_lost)
-  outside = units.count(unit => {
-    unit.link == :own and not (unit.coverage.shortest <= sent_bytes <= unit.coverage.longest)
-  })
-
-  var found = List<Text>()
-  if dead > 0 {
-    found.push("for {dead} of {units.size} units, every logged chunk was lost")
-  }
-
-  if outside > 0 {
-    found.push(
-      "for {outside} of {units.size} units, the winner is outside the lengths in the link lines"
-    )
-  }
-
-  found
-}
-
-fn may_be_unlucky(unit: Unit) -> Bool { unit.link == :own and unit.lines < min_trusted_lines }
-
-fn luck_warning(lines: Int) -> Text {
-  "the slowest unit has only {lines} link lines, so the winner may follow its luck"
 }
