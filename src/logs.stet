@@ -16,11 +16,7 @@ pub table Rejection | label: LogLine {
 pub data Tally { count: Int = 0, total: i128 = 0, longest: Int = 0 }
 
 // For a tally of link lines.
-pub fn Tally.lost_chunks(self) -> i128 {
-  claim result == @total
-
-  @total
-}
+pub fn Tally.lost_chunks(self) -> i128 { @total }
 
 // One device's tallies. Erases are keyed by pages, and the others by bytes.
 pub data Samples {
@@ -77,6 +73,12 @@ pub spec fn is_tally_of(tally: Tally?, lines: [List<u8>]) -> Bool {
       and lines.all(line => log_rules.amount(line) <= longest)
       and lines.any(line => log_rules.amount(line) == longest)
   }
+}
+
+// Each of a tally's link lines adds 1 to its lost chunks if it says "lost", and otherwise nothing.
+pub proof fn tally_shows_lost_chunks(tally: Tally, lines: [List<u8>]) {
+  require is_tally_of(tally, lines)
+  claim tally.lost_chunks() == lines.sum(line => log_rules.amount(line))
 }
 
 pub fn Logs.new(take devices: Map<Text, Device>) -> Logs {

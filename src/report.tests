@@ -1,4 +1,5 @@
 import ./helpers { plain_seconds, sample_fit, samples_with, tallies, tuned_to }
+import ./model { ExpectedMicros }
 import ./runs/support/printed { Section }
 
 test "the parameters, each candidate and the winner" {
@@ -65,17 +66,14 @@ test "the one starred row is the fastest, and the winner's line repeats it" (
 }
 
 test "a unit's name is printed as safely as a device's" {
-  unit =
-    Unit("soil/{each("\u{1b}", "\u{202e}", "\u{200e}")}1", tallies([(1, 1, 0)]), sample_fit.model)
-  expect aligned(unit_rows(tuned_to(100, sample_fit, [unit])))
-    .lines()[1]
-    .starts_with("soil/\u{fffd}1 ")
+  name = "soil/{each("\u{1b}", "\u{202e}", "\u{200e}")}1"
+  unit = Unit(name, tallies([(1, 1, 0)]), sample_fit.model)
+  [_, row] = aligned(unit_rows(tuned_to(100, units: [unit]))).lines() else panic("there's one unit")
+  expect row.starts_with("soil/\u{fffd}1 ")
 }
 
 // The claims speak of times that aren't finite, and this ties those to what's printed.
-test "there's no advice exactly if the winner's time shows as too long" (
-  drawn: model.ExpectedMicros,
-) {
+test "there's no advice exactly if the winner's time shows as too long" (drawn: ExpectedMicros) {
   device = Device { page_bytes: 100, buffer_bytes: 200, bits_per_second: 8000, ack_micros: 0 }
   winner = Choice { bytes: 100, micros: each(drawn, 1e308, F64.max_value(), F64.infinity()) }
   current = Choice { bytes: each(100, 200), micros: each(winner.micros, F64.infinity()) }

@@ -7,14 +7,64 @@ import ./logs { Samples }
 import ./odd_lines
 import ./tuning { Tuning }
 
-// With fewer link lines than this, a unit may be the slowest by luck.
-const min_trusted_lines = 100
-
 const unsettled = "the fit was still improving when its steps ran out"
 const few_link_lines = "apart from the commonest length, there are fewer than 30 link lines"
 
 fn stall_warning(kind: Str, micros: Int) -> Text {
   "one {kind} took {micros} us, over 10 times the others of its length"
+}
+
+// What the warnings ask of a device's lines. Unlike the tallies, it has no trace of their order.
+type Evidence {
+  erase_lengths: Int,
+  write_lengths: Int,
+  link_lengths: Int,
+  link: LinkCoverage,
+  erase_stall: Int?,
+  write_stall: Int?,
+  other_link_lines: Int,  // Those that aren't at the commonest length.
+}
+
+fn Evidence.new(samples: Samples) -> Evidence {
+  Samples { erases, writes, transfers, units: _ } = samples
+  Evidence {
+    erase_lengths: erases.size,
+    write_lengths: writes.size,
+    link_lengths: transfers.size,
+    link: LinkCoverage(transfers),
+    erase_stall: odd_lines.longest_stall(erases),
+    write_stall: odd_lines.longest_stall(writes),
+    other_link_lines: odd_lines.lines_at_other_lengths(transfers),
+  }
+}
+
+fn Evidence.warnings(self, is_settled: Bool, sent_bytes: Positive) -> List<Text> {
+  var found = List<Text>()
+  if not is_settled { found.push(unsettled) }
+  for (kind, lengths) in [
+    ("erase", @erase_lengths),
+    ("write", @write_lengths),
+    ("link", @link_lengths),
+  ] {
+    if lengths == 1 {
+      found.push("the {kind} lines have one length, so no fixed part was fitted")
+    }
+  }
+
+  if @link.is_none_lost { found.push("no logged chunk was lost") }
+  if @link.is_all_lost { found.push("every logged chunk was lost") }
+  if sent_bytes > @link.longest {
+    found.push("the winner is longer than any chunk in the link lines")
+  } else if sent_bytes < @link.shortest {
+    found.push("the winner is shorter than any chunk in the link lines")
+  }
+
+  for (kind, stall) in [("erase", @erase_stall), ("write", @write_stall)] {
+    if stall is some(micros) { found.push(stall_warning(kind, micros)) }
+  }
+
+  if 1 <= @other_link_lines <= 29 { found.push(few_link_lines) }
+  found
 }
 
 // Whether the longest stall of each kind, and a shortage of link lines, each have their warning.
@@ -37,34 +87,7 @@ fn device_warnings(samples: Samples, is_settled: Bool, sent_bytes: Positive) -> 
   claim is_settled or result.has(unsettled)
   claim names_odd_lines(result, samples)
 
-  Samples { erases, writes, transfers, units: _ } = samples
-  var found = List<Text>()
-  if not is_settled { found.push(unsettled) }
-  for (kind, lengths) in [
-    ("erase", erases.size),
-    ("write", writes.size),
-    ("link", transfers.size),
-  ] {
-    if lengths == 1 {
-      found.push("the {kind} lines have one length, so no fixed part was fitted")
-    }
-  }
-
-  link = LinkCoverage(transfers)
-  if link.is_none_lost { found.push("no logged chunk was lost") }
-  if link.is_all_lost { found.push("every logged chunk was lost") }
-  if sent_bytes > link.longest {
-    found.push("the winner is longer than any chunk in the link lines")
-  }
-
-  if sent_bytes < link.shortest {
-    found.push("the winner is shorter than any chunk in the link lines")
-  }
-
-  if odd_lines.longest_stall(erases) is some(micros) { found.push(stall_warning("erase", micros)) }
-  if odd_lines.longest_stall(writes) is some(micros) { found.push(stall_warning("write", micros)) }
-  if 1 <= odd_lines.lines_at_other_lengths(transfers) <= 29 { found.push(few_link_lines) }
-  found
+  Evidence(samples).warnings(is_settled, sent_bytes)
 }
 
 // A shared unit isn't counted, since its model doesn't come from just its own lines.
@@ -87,6 +110,9 @@ fn unit_warnings(units: [Unit], sent_bytes: Positive) -> List<Text> {
 
   found
 }
+
+// With fewer link lines than this, a unit may be the slowest by luck.
+const min_trusted_lines = 100
 
 fn may_be_unlucky(unit: Unit) -> Bool { unit.link == :own and unit.lines < min_trusted_lines }
 
@@ -135,6 +161,7 @@ proof fn same_device_warnings(a: Samples, b: Samples, is_settled: Bool, sent_byt
   odd_lines.same_stall(a.writes, b.writes)
   odd_lines.same_other_lines(a.transfers, b.transfers)
   link_coverage.same_coverage(a.transfers, b.transfers)
+  if Evidence(a) returns x and Evidence(b) returns y { prove identical(x, y) }
 }
 
 // Equal tallies give the same warnings, whatever order they were made in.
