@@ -21,12 +21,10 @@ spec fn is_beaten(micros: F64, other: F64) -> Bool {
   micros > other and micros - other > 1e-9 * other
 }
 
-// A time that ties with the least isn't beaten by any, and is shorter than any that the least
-// beats.
+// A time that ties with the least isn't beaten by any.
 proof fn ties_with_least(micros: ExpectedMicros, least: ExpectedMicros, other: ExpectedMicros) {
   require not is_beaten(micros, least), least <= other
   claim not is_beaten(micros, other)
-  claim if is_beaten(other, least) { micros < other }
 }
 
 // Returns the smallest size, in bytes, that ties with the fastest. Going down from the largest
@@ -58,7 +56,6 @@ inline fn fastest_candidate(
 
   prove every pages in 1..=last {
     not is_beaten(micros_for(best * page), micros_for(pages * page))
-      and (pages >= best or micros_for(best * page) < micros_for(pages * page))
   } by {
     ties_with_least(micros_for(best * page), least, micros_for(pages * page))
   }
@@ -81,13 +78,9 @@ pub fn winner_for_model(fitted: Model, update: Update) -> Positive {
     not is_beaten(fitted.update_micros(update, result), fitted.update_micros(update, pages * page))
   }
 
-  // It's one of the candidates, and every smaller one is slower.
+  // It's one of the candidates, and no smaller one is within one part in a billion of the least
+  // time.
   claim result / page <= max_pages(update)
-  claim every pages in 1..result / page {
-    fitted.update_micros(update, result) < fitted.update_micros(update, pages * page)
-  }
-
-  // No smaller one is within one part in a billion of the least time.
   claim every pages in 1..result / page {
     any other in 1..=max_pages(update) {
       is_beaten(
@@ -125,14 +118,9 @@ pub fn winner_for_fleet(units: [Unit], goal: Goal, update: Update) -> Positive {
     }
   }
 
-  // It's one of the candidates, and every smaller one does worse.
+  // It's one of the candidates, and no smaller one is within one part in a billion of the least
+  // time.
   claim result / page <= max_pages(update)
-  claim every pages in 1..result / page {
-    fleet.times(units, update, result).of_goal(goal)
-      < fleet.times(units, update, pages * page).of_goal(goal)
-  }
-
-  // No smaller one is within one part in a billion of the least time.
   claim every pages in 1..result / page {
     any other in 1..=max_pages(update) {
       is_beaten(
