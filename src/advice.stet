@@ -44,17 +44,25 @@ pub fn size_to_use(device: Device, winner: Choice, current: Choice) -> Positive?
     result == if margin > 1e-9 * winner.micros { winner.bytes } else { current.bytes }
   }
 
-  // So no round of testing is spent on leaving such a size for one that's no faster.
-  claim if can_use(device, current.bytes) and result is some(bytes) and bytes != current.bytes {
-    winner.micros < current.micros
-  }
-
-  // Nobody is told to keep a size when even the best time is too long to know.
-  claim if result == current.bytes { winner.micros.is_finite() }
-
-  prove worthwhile_share * current.micros <= current.micros
   if misfit(device, current.bytes) is not none { return winner.bytes }
   if not winner.micros.is_finite() { return none }
   is_worthwhile = model.is_clearly_longer(worthwhile_share * current.micros, winner.micros)
   if is_worthwhile { winner.bytes } else { current.bytes }
+}
+
+// These follow from the rule above. They don't use its numbers, so they'd catch a slip in those.
+pub proof fn advice_does_no_harm(device: Device, winner: Choice, current: Choice) {
+  require can_use(device, winner.bytes)
+
+  spec advised = size_to_use(device, winner, current)
+
+  // No round of testing is spent on leaving a size that can be used for one that's no faster.
+  claim if can_use(device, current.bytes) and advised is some(bytes) and bytes != current.bytes {
+    winner.micros < current.micros
+  }
+
+  // Nobody is told to keep a size when even the best time is too long to know.
+  claim if advised == current.bytes { winner.micros.is_finite() }
+
+  prove worthwhile_share * current.micros <= current.micros
 }
