@@ -1,6 +1,6 @@
 // The text that the tool prints.
 
-part current_size, unit_table, line_order
+part unit_table, proofs/current_size, proofs/line_order
 
 import printf
 import unicode
