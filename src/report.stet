@@ -207,10 +207,11 @@ fn tuning_text(samples: Samples, tuned: Tuning, current: Positive?) -> Text {
     warning_lines(warnings.about(samples, tuned)),
   ])
 
-  tables = "{aligned(candidate_rows(tuned))}\n{unit_table(tuned)}"
-  verdict = winner_line(tuned) + current_lines(tuned, current)
+  candidates = aligned(candidate_rows(tuned))
+  verdict = winner_line(tuned)
+  comparison = current_lines(tuned, current)
   doubts = warning_lines(warnings.about(samples, tuned))
-  "{parameters(tuned.fit)}\n{tables}{verdict}{doubts}"
+  "{parameters(tuned.fit)}\n{candidates}\n{unit_table(tuned)}{verdict}{comparison}{doubts}"
 }
 
 // What's printed below a device's heading.
