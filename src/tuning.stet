@@ -112,6 +112,7 @@ pub proof fn same_tuning(a: Samples, b: Samples, update: Update, goal: Goal) {
   require a == b
   claim if tune(a, update, goal) returns x and tune(b, update, goal) returns y { identical(x, y) }
 
+  // The same objective gives the same fit, and with it the same units.
   objective.same_objective(a, b)
   if Objective(a) returns whole and descent.fit(whole) returns fit {
     fleet.same_units(a, b, fit.model)

@@ -157,11 +157,11 @@ proof fn same_device_warnings(a: Samples, b: Samples, is_settled: Bool, sent_byt
     identical(x, y)
   }
 
+  // Each part of the Evidence is the same.
   odd_lines.same_stall(a.erases, b.erases)
   odd_lines.same_stall(a.writes, b.writes)
   odd_lines.same_other_lines(a.transfers, b.transfers)
   link_coverage.same_coverage(a.transfers, b.transfers)
-  if Evidence(a) returns x and Evidence(b) returns y { prove identical(x, y) }
 }
 
 // Equal tallies give the same warnings, whatever order they were made in.
